@@ -1,0 +1,132 @@
+// A round is one try at a market. It keeps only the throws and the beat, and what happened on each
+// beat is worked out from those.
+import ./market { Height, Market }
+
+pub type Round {
+  pub readonly market: Market,
+  // The height of each throw so far. Fish number n was thrown on beat n.
+  pub readonly throws: List<Height>,
+  // The latest beat that has struck.
+  pub readonly beat: Int,
+}
+  claim every height in @throws { @market.heights.has(height) }
+  // One fish is thrown on each beat, for as long as there are any.
+  claim @beat >= 0 and @throws.size <= @market.ice.size
+  claim min(@beat, @market.ice.size) <= @throws.size <= @beat + 1
+
+// What the wrapper makes of one beat. A case that holds a number holds the fish's.
+pub type Outcome =
+  | sale(fish: Int)
+  | wrong_fish(fish: Int)
+  | unwanted(fish: Int)  // It came down with nobody at the counter.
+  | drop
+  | empty_handed  // A customer was there, but nothing came down.
+  | quiet
+
+pub fn Round.new(market: Market) -> Round { Round { market, throws: [], beat: 0 } }
+
+// The number of the fish that will be thrown next, if any are left.
+pub fn Round.next_fish(self) -> Int? {
+  if @throws.size < @market.ice.size { @throws.size } else { none }
+}
+
+// Whether this beat's fish has yet to be thrown.
+pub fn Round.awaits_throw(self) -> Bool { @next_fish() == @beat }
+
+pub fn Round.throw(edit self, height: Height) {
+  require @awaits_throw() and @market.heights.has(height)
+  claim @throws == old @throws + [height] and @beat == old @beat
+  claim identical(@market, old @market)
+
+  @throws.push(height)
+}
+
+pub fn Round.strike_beat(edit self) {
+  require not @awaits_throw()
+  claim identical(self, Round { ..old self, beat: old @beat + 1 })
+
+  @beat += 1
+}
+
+// The fish thrown so far that come down on this beat.
+pub fn Round.arrivals(self, beat: Int) -> List<Int> {
+  claim every fish in result { 0 <= fish < @throws.size and fish + @throws[fish] == beat }
+  claim every fish, height in @throws { fish + height != beat or result.has(fish) }
+  claim every i in 1..result.size { result[i - 1] < result[i] }
+
+  var arrivals = List<Int>()
+  for fish, height in @throws {
+    if fish + height == beat { arrivals.push(fish) }
+  }
+
+  arrivals
+}
+
+// For a beat that's still to come, this is what will happen unless another fish is thrown to it.
+pub fn Round.outcome(self, beat: Int) -> Outcome {
+  claim (result is :drop) == @has_clash(beat)
+  claim (result is :sale(_)) == (@has_match(beat) and not @has_clash(beat))
+
+  // No customer is ever sold a fish that they didn't ask for, or one that's still in the air.
+  claim if result is :sale(fish) {
+    0 <= fish < @throws.size
+      and fish + @throws[fish] == beat
+      and 0 <= beat - @market.opening < @market.tickets.size
+      and @market.ice[fish] == @market.tickets[beat - @market.opening]
+  }
+
+  ticket = @market.ticket_on(beat)
+  match @arrivals(beat) {
+    [] => if ticket is none { :quiet } else { :empty_handed }
+    [fish] if ticket is none => :unwanted(fish)
+    [fish] => if ticket == @market.ice[fish] { :sale(fish) } else { :wrong_fish(fish) }
+    else => :drop
+  }
+}
+
+// Whether two different fish come down on this beat.
+spec fn Round.has_clash(self, beat: Int) -> Bool {
+  any a in 0..@throws.size {
+    any b in 0..@throws.size { a != b and a + @throws[a] == beat and b + @throws[b] == beat }
+  }
+}
+
+// Whether a fish of the kind on this beat's ticket comes down on it.
+spec fn Round.has_match(self, beat: Int) -> Bool {
+  ticket = beat - @market.opening
+  0 <= ticket < @market.tickets.size and any fish in 0..@throws.size {
+    fish + @throws[fish] == beat and @market.ice[fish] == @market.tickets[ticket]
+  }
+}
+
+// The round ends when every fish has come down and every ticket has been called.
+pub fn Round.is_over(self) -> Bool { @next_fish() is none and @beat >= @last_beat() }
+
+// The last beat on which anything happens, going by the throws so far.
+pub fn Round.last_beat(self) -> Int {
+  var last = @market.closing()
+  for fish, height in @throws { last = max(last, fish + height) }
+  last
+}
+
+// Whether each ticket that has been called so far was a sale.
+pub fn Round.sales(self) -> List<Bool> {
+  called = (@beat + 1 - @market.opening).clamp(0, @market.tickets.size)
+  List.filled_by(called, ticket => @outcome(@market.opening + ticket) is :sale(_))
+}
+
+pub fn Round.sold(self) -> Int { @sales().count(is_sale => is_sale) }
+
+// Every market can be won: a round that follows its solution sells every ticket.
+pub proof fn solution_sells_every_ticket(round: Round, ticket: Int) {
+  require round.throws == round.market.solution
+  require 0 <= ticket < round.market.tickets.size
+  claim round.outcome(round.market.opening + ticket) is :sale(_)
+}
+
+// No throw can undo a sale that has been made, or make up for one that was missed.
+pub proof fn the_past_is_settled(before: Round, after: Round, height: Height, beat: Int) {
+  require identical(before.market, after.market) and after.throws == before.throws + [height]
+  require before.awaits_throw() and beat <= before.beat
+  claim (after.outcome(beat) is :sale(_)) == (before.outcome(beat) is :sale(_))
+}

@@ -1,0 +1,22 @@
+// A market that's small enough to work out by hand, for other files' tests.
+import ./market { Height, Market, Recipe }
+import ./round { Round }
+
+// Beat      0        1     2     3        4        5     6
+// Thrown    Sockeye  King  Coho  Sockeye  King
+// Ticket                   King  Coho     Sockeye  King  Sockeye
+pub fn small_market() -> Market {
+  Market(Recipe { heights: [1, 2, 3, 4], opening: 2, orders: 5, kinds: 3, seed: 4 })
+}
+
+// Makes these throws, and lets the beats go by until another is due or the round is over.
+pub fn played(market: Market, throws: [Height]) -> Round {
+  var round = Round(market)
+  for height in throws {
+    round.throw(height)
+    round.strike_beat()
+  }
+
+  while not (round.awaits_throw() or round.is_over()) { round.strike_beat() }
+  round
+}
