@@ -34,7 +34,8 @@ pub fn Round.next_fish(self) -> Int? {
 pub fn Round.awaits_throw(self) -> Bool { @next_fish() == @beat }
 
 pub fn Round.throw(edit self, height: Height) {
-  require @awaits_throw() and @market.heights.has(height)
+  require @awaits_throw()
+  proved require @market.heights.has(height)
   claim @throws == old @throws + [height] and @beat == old @beat
   claim identical(@market, old @market)
 
