@@ -1,0 +1,70 @@
+import ./market { Height }
+import ./salmon { Salmon }
+import ./samples { played }
+
+const today = Date { year: 2027, month: 3, day: 1 }
+
+fn initials(fish: [Salmon]) -> Text { fish.map(kind => "{kind.initial}").join("") }
+
+// Counts the ways to serve everyone, given the beats that earlier fish are landing on. It doesn't
+// look at the market's own solution.
+fn ways_to_win(market: Market, landings: List<Int> = []) -> Int {
+  fish = landings.size
+  if fish == market.ice.size { return 1 }
+  fitting_heights(market, landings)
+    .sum(height => { ways_to_win(market, landings: landings + [fish + height]) })
+}
+
+fn fitting_heights(market: Market, landings: [Int]) -> List<Height> {
+  fish = landings.size
+  market.heights.filter(height => {
+    market.ticket_on(fish + height) == market.ice[fish] and not landings.has(fish + height)
+  })
+}
+
+fn is_won_by_nearest_ticket(market: Market) -> Bool {
+  var landings = List<Int>()
+  for fish in 0..market.ice.size {
+    height = fitting_heights(market, landings).first() else return false
+    landings.push(fish + height)
+  }
+
+  true
+}
+
+// Saved records are replayed on these, so they mustn't change.
+test "each stall keeps its ice and its tickets" {
+  expect all(today).map(it => "{initials(it.market.ice)} {initials(it.market.tickets)}") == [
+    "SKMKPC KMSPKC",
+    "KSPSKCPKSC PKSKSCKCPS",
+    "CSKPSCSPKCKP KPCSSPKCSPKC",
+    "CPMSKPCKMSKSMCKP MPSCPKMSKCSKPCMK",
+    "KSSKCCSCKSKCKKCS SSKCCKCKSKCSKCKS",
+    "SPCCPKCKPSCKCSKSPPKS CPCSKPCPKKCSKSPCKSPS",
+    "PSCCKKMPMMKCPKKSSCPSCMPS CKCPSMKMPKCPMSKPKCSCSPMS",
+    "CKCPCPKSSPSPSSKCKK CCCKPPKSSPSPCSKSKK",
+  ]
+}
+
+test "the blurbs tell the truth" {
+  expect ways_to_win(first_light.market) == 1 and is_won_by_nearest_ticket(first_light.market)
+  expect is_won_by_nearest_ticket(harbor_steps.market)
+  expect not is_won_by_nearest_ticket(cannery_row.market)
+  expect ways_to_win(ferry_dock.market) == 1
+}
+
+test "every day for three years is a new market, which takes juggling and can be won" {
+  var seen = Set<Text>()
+  for offset in 0..3 * 365 {
+    market = catch_of_the_day(today.plus_days(offset) else panic("it's in range")).market
+    expect market.ice != market.tickets
+    expect played(market, market.solution).sold() == 18
+    seen.add(initials(market.tickets))
+  }
+
+  expect seen.size == 3 * 365
+}
+
+test "any date has a market that a search can win" (date: Date) {
+  expect ways_to_win(catch_of_the_day(date).market) >= 1
+}
