@@ -37,6 +37,13 @@ pub fn Play.aim(self) -> Height? {
 
 pub fn Play.is_holding(self) -> Bool { @grip is :holding(_) }
 
+// How much of its time at the current height a hold has used up, from 0 to 1.
+pub fn Play.aim_progress(self) -> F64 {
+  :holding(held_ms) = @grip else return 1.0
+  if held_ms >= @pace.hold_for(@round.market.heights.size) { return 1.0 }
+  F64(held_ms % @pace.step_ms) / F64(@pace.step_ms)
+}
+
 // Whether the passing of time would change anything.
 pub fn Play.is_moving(self) -> Bool {
   @is_holding() or not (@round.awaits_throw() or @round.is_over())

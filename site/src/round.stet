@@ -1,6 +1,7 @@
 // A round is one try at a market. It keeps only the throws and the beat, and what happened on each
 // beat is worked out from those.
 import ./market { Height, Market }
+import ./salmon { Salmon }
 
 pub type Round {
   pub readonly market: Market,
@@ -29,6 +30,8 @@ pub fn Round.new(market: Market) -> Round { Round { market, throws: [], beat: 0 
 pub fn Round.next_fish(self) -> Int? {
   if @throws.size < @market.ice.size { @throws.size } else { none }
 }
+
+pub fn Round.in_hand(self) -> Salmon? { @market.ice.get(@throws.size) }
 
 // Whether this beat's fish has yet to be thrown.
 pub fn Round.awaits_throw(self) -> Bool { @next_fish() == @beat }

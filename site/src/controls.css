@@ -1,0 +1,68 @@
+.controls {
+  display: grid;
+  grid-template-columns: 11.5rem 1fr 11.5rem;
+  gap: 18px;
+  padding: 16px 18px;
+  background: var(--panel);
+  user-select: none;
+  -webkit-user-select: none;
+}
+
+.hand { display: grid; grid-template-rows: 1fr 1.75rem; gap: 8px; }
+
+.held {
+  display: grid;
+  place-content: center;
+  grid-template-columns: 7.4rem;
+  margin: 0;
+  border-radius: 10px;
+  text-align: center;
+  white-space: nowrap;
+  background: var(--night);
+}
+
+.held :global(svg) { animation: slide-in 0.22s ease-out; }
+.held small { color: var(--faint); }
+
+.waiting {
+  display: grid;
+  grid-template-columns: repeat(4, 1fr);
+  align-items: center;
+  gap: 4px;
+  margin: 0;
+  padding: 0 5px;
+  list-style: none;
+  border-radius: 6px;
+  background: #dff2f7;
+}
+
+.waiting li { margin: 0; }
+
+.throw {
+  display: grid;
+  place-content: center;
+  gap: 2px;
+  height: auto;
+  margin-bottom: 6px;
+  border: 0;
+  border-radius: 16px;
+  color: #2b120a;
+  background: var(--salmon);
+  box-shadow: 0 6px 0 #b8452a;
+  touch-action: none;
+  -webkit-touch-callout: none;
+  transition: translate 0.06s, box-shadow 0.06s;
+}
+
+.throw b { font: 700 1.4rem var(--font-heading); }
+.throw small { color: inherit; font-size: 0.85rem; }
+.throw.down { translate: 0 5px; background: var(--gold); box-shadow: 0 1px 0 #b9821a; }
+
+@keyframes slide-in { from { translate: -30% 0; opacity: 0; } }
+
+@media (max-width: 960px) {
+  .controls { grid-template-columns: 2fr 3fr; gap: 12px; padding: 14px 8px 10px; }
+  .hand, .throw { grid-row: 2; }
+  .controls > :global(.rail) { grid-column: 1 / -1; }
+  .held { grid-template-columns: 6rem; justify-items: center; padding: 4px; }
+}

@@ -1,0 +1,97 @@
+// The fish in hand, the rail of tickets, and the one button that the game is played with.
+import ./fish { FishPicture }
+import ./game
+import ./rail { Rail }
+
+pub view Controls() {
+  <section class="controls" aria-label="Controls">
+    <Hand/>
+    <Rail/>
+    <ThrowButton/>
+  </section>
+}
+
+const fish_to_preview = 4
+
+view Hand() {
+  live ice = game.round.market.ice
+  live next = game.round.throws.size + 1
+
+  <div class="hand">
+    if game.round.in_hand() is some(kind) {
+      <p class="held" key={@next}>
+        <FishPicture kind={kind}/>
+        <span><small>"In hand "</small><b>{kind.label}</b></span>
+      </p>
+    } else {
+      <p class="held"><small>"The ice is empty"</small></p>
+    }
+    <ol class="waiting" aria-label="Next off the ice">
+      for fish in @next..min(@next + fish_to_preview, @ice.size) {
+        kind = @ice.get(fish) else continue
+        <li><FishPicture kind={kind}/><span class="sr-only">{kind.label}</span></li>
+      }
+    </ol>
+  </div>
+}
+
+view ThrowButton() {
+  // A pointer's press is followed by a click, which mustn't count as another.
+  var expects_click = false
+
+  <button
+    id="throw"
+    class="throw"
+    class.down={game.play.is_holding()}
+    aria-label="Hold to throw"
+    aria-disabled={game.round.in_hand() is none}
+    on.pointerdown={
+      if event.button != 0 { return }
+      @expects_click = true
+      game.press()
+    }
+    // With this handler, the button hears the pointer's release even outside its edges.
+    on.pointermove={}
+    on.pointerup={if is_inside(event) { game.release() } else { game.cancel() }}
+    on.pointercancel={game.cancel()}
+    on.contextmenu.prevent={}
+    on.keydown={if event.key == " " or event.key == "Enter" { press_key(event) }}
+    on.click={if @expects_click { @expects_click = false } else { toggle_hold() }}
+  >
+    match game.play.grip {
+      :idle => <b>"Hold to throw"</b> <small>"Longer is higher"</small>
+      :holding(_) => <b>{flight_time()}</b> <small>"Let go to throw"</small>
+      :ready(_) => <b>{flight_time()}</b> <small>"Leaves on the beat"</small>
+    }
+  </button>
+}
+
+fn flight_time() -> Text { Int(game.aim else 1).with_noun("beat", "beats") }
+
+fn is_inside(event: PointerEvent) -> Bool {
+  0.0 <= event.x <= event.width and 0.0 <= event.y <= event.height
+}
+
+// A switch or a voice command can click but can't hold, so one click starts and another throws.
+fn toggle_hold() {
+  if game.play.is_holding() { game.release() } else { game.press() }
+}
+
+fn press_key(event: KeyEvent) {
+  event.prevent_default()
+  if not event.repeat { game.press() }
+}
+
+// These two hear the whole page. Space throws when nothing has the focus, and is otherwise left to
+// whatever has it.
+pub fn key_down(event: KeyEvent) {
+  if event.key == " " and event.target_is_self { press_key(event) }
+  if event.key == "Escape" { game.pause() }
+}
+
+pub fn key_up(event: KeyEvent) {
+  if (event.key == " " or event.key == "Enter") and game.play.is_holding() {
+    event.prevent_default()
+    game.release()
+  }
+}

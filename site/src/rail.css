@@ -1,0 +1,92 @@
+.rail { display: grid; gap: 8px; min-width: 0; }
+
+.tickets {
+  position: relative;
+  height: 6.1rem;
+  margin: 0;
+  padding: 0;
+  list-style: none;
+  border-top: 5px solid #8fa9b8;
+  border-radius: 3px;
+}
+
+.ticket {
+  position: absolute;
+  inset: 0 auto 0 0;
+  width: calc(100% / 7);
+  margin: 0;
+  padding: 0 4px;
+  transition: translate 0.22s ease-out;
+}
+
+.slip {
+  display: grid;
+  align-content: center;
+  justify-items: center;
+  height: 100%;
+  padding: 0 8% 6px;
+  line-height: 1.25;
+  color: var(--ink);
+  background: var(--paper);
+  /* The lower edge is torn. */
+  mask: conic-gradient(from -45deg at bottom, #0000, #000 1deg 89deg, #0000 90deg) 50% / 10px 100%;
+}
+
+.slip small { color: #6b5d4a; font-size: 0.7rem; white-space: nowrap; }
+.slip b { font-size: 0.9rem; }
+.slip :global(svg) { max-width: 5.2rem; }
+.slip.blank { background: #ffffff0f; }
+
+.out-of-reach .slip { opacity: 0.42; }
+.aimed .slip { background: var(--gold); }
+.aimed .slip.blank { background: #ffd45c55; }
+
+.stamp {
+  position: absolute;
+  top: 0;
+  left: 50%;
+  translate: -50% -35%;
+  rotate: -4deg;
+  display: flex;
+  align-items: center;
+  gap: 2px;
+  padding: 2px 8px 2px 5px;
+  border-radius: 1rem;
+  font-size: 0.75rem;
+  font-weight: 700;
+  color: #fff;
+  background: #c22f2a;
+}
+
+.stamp.good { background: #147a55; }
+
+.meter { display: grid; grid-template-columns: repeat(7, 1fr); }
+
+.notch {
+  position: relative;
+  height: 1.75rem;
+  margin: 0 4px;
+  overflow: hidden;
+  border-radius: 6px;
+  font-weight: 700;
+  line-height: 1.75rem;
+  text-align: center;
+  background: #ffffff1c;
+}
+
+.notch span { position: relative; }
+.notch.missing { background: repeating-linear-gradient(135deg, #ffffff12 0 3px, #0000 3px 8px); }
+.notch.aimed { color: var(--ink); background: #c9a64a; }
+.fill { position: absolute; inset: 0 auto 0 0; background: #ffd45c44; }
+.aimed .fill { background: var(--gold); }
+
+@media (max-width: 720px) {
+  .tickets { height: 4.7rem; }
+  .ticket { padding: 0 1.5px; }
+  .notch { margin: 0 1.5px; }
+  .slip { padding-inline: 2px; }
+  .slip small { font-size: 0.6rem; }
+  .slip b { font-size: 0.64rem; letter-spacing: -0.03em; }
+  .stamp { padding: 3px; }
+  .stamp span { position: absolute; clip-path: inset(50%); }
+}
