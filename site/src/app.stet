@@ -1,8 +1,9 @@
 import ./controls { Controls }
+import ./scene { Scene }
 
 view Page() {
   <main class="dark" on.keydown={controls.key_down(event)} on.keyup={controls.key_up(event)}>
     <header><h1>"Salmon in the Air"</h1></header>
-    <div class="stall"><Controls/></div>
+    <div class="stall"><Scene/><Controls/></div>
   </main>
 }

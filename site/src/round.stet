@@ -66,6 +66,11 @@ pub fn Round.arrivals(self, beat: Int) -> List<Int> {
   arrivals
 }
 
+// The fish that have been thrown and haven't come down.
+pub fn Round.airborne(self) -> List<Int> {
+  List.filled_by(@throws.size, fish => fish).filter(fish => fish + @throws[fish] > @beat)
+}
+
 // For a beat that's still to come, this is what will happen unless another fish is thrown to it.
 pub fn Round.outcome(self, beat: Int) -> Outcome {
   claim (result is :drop) == @has_clash(beat)

@@ -2,13 +2,16 @@
 import time { Date }
 import ./market { Heights, Market, Recipe }
 
+pub type Sky = dawn | day | dusk | night
+
 // Records are saved under the id, so a stall whose recipe changes needs a new one.
-pub data Stall { key id: Text, name: Text, blurb: Text, market: Market }
+pub data Stall { key id: Text, name: Text, blurb: Text, sky: Sky, market: Market }
 
 pub const first_light = Stall {
   id: "first-light",
   name: "First Light",
   blurb: "Six early customers. Each fish has just one ticket to go to.",
+  sky: :dawn,
   market: Market(Recipe { heights: [1, 2, 3, 4], opening: 2, orders: 6, kinds: 5, seed: 141 }),
 }
 
@@ -16,6 +19,7 @@ const harbor_steps = Stall {
   id: "harbor-steps",
   name: "Harbor Steps",
   blurb: "When two tickets want the same fish, one of them can't wait.",
+  sky: :day,
   market: Market(Recipe { heights: [1, 2, 3, 4, 5], opening: 3, orders: 10, kinds: 4, seed: 244 }),
 }
 
@@ -23,6 +27,7 @@ const odd_lots = Stall {
   id: "odd-lots",
   name: "Odd Lots",
   blurb: "Only odd heights, so every other ticket is out of reach.",
+  sky: :dusk,
   market: Market(Recipe { heights: [1, 3, 5], opening: 3, orders: 12, kinds: 4, seed: 382 }),
 }
 
@@ -32,6 +37,7 @@ const high_rafters = Stall {
   id: "high-rafters",
   name: "High Rafters",
   blurb: "All seven heights, and four fish in the air at once.",
+  sky: :night,
   market: Market(Recipe { heights: every_height, opening: 4, orders: 16, kinds: 5, seed: 282 }),
 }
 
@@ -39,6 +45,7 @@ const cannery_row = Stall {
   id: "cannery-row",
   name: "Cannery Row",
   blurb: "The nearest ticket isn't always the right one. Look ahead.",
+  sky: :dusk,
   market: Market(Recipe { heights: [2, 3, 4, 6], opening: 4, orders: 16, kinds: 3, seed: 276 }),
 }
 
@@ -46,6 +53,7 @@ const ferry_dock = Stall {
   id: "ferry-dock",
   name: "Ferry Dock",
   blurb: "No threes or fives, and only one way to serve all twenty.",
+  sky: :day,
   market: Market(Recipe { heights: [1, 2, 4, 6, 7], opening: 4, orders: 20, kinds: 4, seed: 365 }),
 }
 
@@ -53,6 +61,7 @@ const salmon_run = Stall {
   id: "salmon-run",
   name: "The Salmon Run",
   blurb: "The whole town is in line, and the ice is in a terrible state.",
+  sky: :night,
   market: Market(Recipe { heights: [1, 3, 4, 5, 7], opening: 4, orders: 24, kinds: 5, seed: 152 }),
 }
 
@@ -76,6 +85,7 @@ fn catch_of_the_day(date: Date) -> Stall {
     id: "day-{date}",
     name: "Catch of the Day",
     blurb: "A new market each day, the same for everyone.",
+    sky: :dawn,
     market: Market(Recipe { heights, opening: 4, orders: 18, kinds: 4, seed: day }),
   }
 }

@@ -1,0 +1,34 @@
+.scene {
+  display: block;
+  width: 100%;
+  aspect-ratio: 3 / 1;
+  user-select: none;
+  -webkit-user-select: none;
+}
+
+text { font-weight: 700; text-anchor: middle; }
+
+.mark { opacity: 0.45; }
+.mark path { stroke: #fff; stroke-dasharray: 2 7; stroke-linecap: round; }
+.mark text { font-size: 14px; fill: #fff; }
+.mark.aimed { opacity: 1; }
+.mark.aimed text { font-size: 20px; fill: var(--gold); }
+
+.on-ice { transition: translate 0.3s ease-out; }
+
+.aim path { fill: none; stroke: var(--gold); stroke-width: 2.5; stroke-dasharray: 7 6; }
+.aim circle { fill: var(--gold); }
+
+.trail { fill: none; stroke: var(--skin); stroke-width: 2; opacity: 0.4; }
+.flying { filter: drop-shadow(0 1px 2px #06131ccc); }
+.wriggle { animation: wriggle 0.55s ease-in-out infinite alternate; }
+.countdown circle { fill: var(--night); stroke: var(--paper); }
+.countdown text { font-size: 13px; fill: var(--paper); }
+
+@keyframes wriggle {
+  from { transform: rotate(-4deg) skewX(-4deg); }
+  to { transform: rotate(4deg) skewX(4deg); }
+}
+
+@media (max-width: 960px) { .scene { aspect-ratio: 2.2 / 1; } }
+@media (max-width: 720px) { .scene { aspect-ratio: 3 / 2; } }
