@@ -38,14 +38,14 @@
 .slip.blank { background: #ffffff0f; }
 
 .out-of-reach .slip { opacity: 0.42; }
-.aimed .slip { background: var(--gold); }
-.aimed .slip.blank { background: #ffd45c55; }
+.aimed .slip { background: #ffe68f; box-shadow: inset 0 0 0 4px #f0b519; }
+.aimed .slip.blank { background: #ffd45c33; }
 
 .stamp {
   position: absolute;
   top: 0;
   left: 50%;
-  translate: -50% -35%;
+  translate: -50% -62%;
   rotate: -4deg;
   display: flex;
   align-items: center;

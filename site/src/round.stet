@@ -67,9 +67,17 @@ pub fn Round.arrivals(self, beat: Int) -> List<Int> {
 }
 
 // The fish that have been thrown and haven't come down.
-pub fn Round.airborne(self) -> List<Int> {
-  List.filled_by(@throws.size, fish => fish).filter(fish => fish + @throws[fish] > @beat)
+pub fn Round.airborne(self) -> List<Int> { @thrown().filter(fish => fish + @throws[fish] > @beat) }
+
+// The fish that have come down without being sold.
+pub fn Round.wasted(self) -> List<Int> {
+  @thrown().filter(fish => {
+    landing = fish + @throws[fish]
+    landing <= @beat and @outcome(landing) is not :sale(_)
+  })
 }
+
+fn Round.thrown(self) -> List<Int> { List.filled_by(@throws.size, fish => fish) }
 
 // For a beat that's still to come, this is what will happen unless another fish is thrown to it.
 pub fn Round.outcome(self, beat: Int) -> Outcome {

@@ -48,3 +48,10 @@ test "a sale isn't counted until its fish has come down" {
   expect played(small_market(), [4]).sales() == []
   expect played(small_market(), [4, 1]).sales() == [true]
 }
+
+test "every fish is on the ice, in the air, sold or wasted" (choices: List<u8>) {
+  market = small_market()
+  throws = choices[..min(choices.size, 5)].map(choice => market.heights[choice % 4])
+  round = played(market, throws)
+  expect round.airborne().size + round.sold() + round.wasted().size == throws.size
+}

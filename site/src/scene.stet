@@ -2,7 +2,9 @@
 import ./backdrop { Counter, Harbor, IceBed }
 import ./fish { Fish }
 import ./flight
+import ./floor { Floor }
 import ./game
+import ./people { Fishmonger, Queue, Wrapper }
 import ./salmon { Salmon }
 
 pub view Scene() {
@@ -17,7 +19,11 @@ pub view Scene() {
     <HeightMarks/>
     <IceBed/>
     <FishOnIce/>
+    <Fishmonger/>
+    <Wrapper/>
     <Counter/>
+    <Queue/>
+    <Floor/>
     if game.aim is some(height) { <Aim height={height}/> }
     for fish in game.round.airborne() {
       kind = game.round.market.ice.get(fish) else continue

@@ -36,3 +36,20 @@ test "the aim has a dot for each beat, and the ice has the fish that are still t
   tab.key_up("space")
   expect tab.count(css(".on-ice")) == 4 and tab.count(css(".on-ice .king")) == 1
 }
+
+test "a customer who's served gets a parcel of the fish that they asked for" {
+  tab = open_game()
+  expect tab.count(css(".picked-up .sockeye")) == 1
+  throw_all(tab, [4])
+  expect tab.count(css(".parcel")) == 0
+  throw_all(tab, [1])
+  expect tab.count(css(".parcel .king")) == 1 and tab.count(css(".customer")) == 6
+  expect tab.count(css(".fallen")) == 0 and tab.count(css(".cat .asleep")) == 1
+}
+
+test "both fish of a clash fall to the floor, and wake the cat" {
+  tab = open_game()
+  throw_all(tab, [2, 1])
+  expect tab.count(css(".fallen .sockeye")) == 1 and tab.count(css(".fallen .king")) == 1
+  expect tab.count(css(".parcel")) == 0 and tab.count(css(".cat .awake")) == 1
+}
