@@ -37,6 +37,7 @@ main {
 h1 { margin: 0; font-size: 1.6rem; color: var(--salmon); }
 
 .stall { overflow: hidden; border-radius: 16px; }
+.stage { position: relative; }
 
 @media (max-width: 720px) {
   main { padding-inline: 6px; }

@@ -2,7 +2,7 @@
   display: grid;
   grid-template-columns: 11.5rem 1fr 11.5rem;
   gap: 18px;
-  padding: 16px 18px;
+  padding: 10px 18px 16px;
   background: var(--panel);
   user-select: none;
   -webkit-user-select: none;

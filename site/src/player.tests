@@ -22,3 +22,6 @@ pub fn throw_all(tab: BrowserTab, heights: [Int]) {
 }
 
 pub fn in_hand(tab: BrowserTab) -> List<Text> { tab.texts(css(".held b")) }
+
+// The figures over the scene, from left to right.
+pub fn scores(tab: BrowserTab) -> List<Text> { tab.texts(css(".scoreboard dd")) }

@@ -2,6 +2,7 @@
 // beat is worked out from those.
 import ./market { Height, Market }
 import ./salmon { Salmon }
+import ./streak { Streak }
 
 pub type Round {
   pub readonly market: Market,
@@ -133,6 +134,19 @@ pub fn Round.sales(self) -> List<Bool> {
 }
 
 pub fn Round.sold(self) -> Int { @sales().count(is_sale => is_sale) }
+
+pub fn Round.best_streak(self) -> Streak { streak.longest(@sales()) }
+
+pub fn Round.current_streak(self) -> Int { streak.current(@sales()) }
+
+// The heights that would bring the fish in hand to a ticket of its kind, with no other fish.
+pub fn Round.fitting_heights(self) -> List<Height> {
+  kind = @in_hand() else return []
+  @market.heights.filter(height => {
+    beat = @throws.size + height
+    @market.ticket_on(beat) == kind and @arrivals(beat).is_empty()
+  })
+}
 
 // Every market can be won: a round that follows its solution sells every ticket.
 pub proof fn solution_sells_every_ticket(round: Round, ticket: Int) {

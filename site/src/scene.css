@@ -25,6 +25,14 @@ text { font-weight: 700; text-anchor: middle; }
 .countdown circle { fill: var(--night); stroke: var(--paper); }
 .countdown text { font-size: 13px; fill: var(--paper); }
 
+.shout { animation: pop 0.25s ease-out; }
+.shout path { fill: #c22f2a; }
+.shout text { font: 700 17px var(--font-heading); fill: #fff; }
+.shout.good path { fill: var(--paper); }
+.shout.good text { fill: #0f6445; }
+
+@keyframes pop { from { scale: 0.3; } 70% { scale: 1.12; } }
+
 @keyframes wriggle {
   from { transform: rotate(-4deg) skewX(-4deg); }
   to { transform: rotate(4deg) skewX(4deg); }

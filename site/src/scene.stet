@@ -6,6 +6,7 @@ import ./floor { Floor }
 import ./game
 import ./people { Fishmonger, Queue, Wrapper }
 import ./salmon { Salmon }
+import ./words
 
 pub view Scene() {
   <svg
@@ -30,6 +31,7 @@ pub view Scene() {
       height = game.round.throws.get(fish) else continue
       <FlyingFish kind={kind} thrown_on={fish} height={height}/>
     }
+    <Shout/>
   </svg>
 }
 
@@ -83,4 +85,20 @@ view FlyingFish(kind: Salmon, thrown_on: Int, height: Int) {
       <text y="4.5">{thrown_on + height - game.round.beat}</text>
     </g>
   </g>
+}
+
+// What the wrapper calls out about the latest beat.
+view Shout() {
+  if words.shout(game.round) is some(call) {
+    <g transform="translate(806 168)">
+      <g
+        class="shout"
+        class.good={game.round.outcome(game.round.beat) is :sale(_)}
+        key={game.round.beat}
+      >
+        <path d="M-46-17h92a17 17 0 0 1 0 34h-56l-14 12v-12h-22a17 17 0 0 1 0-34z"/>
+        <text y="6">{call}</text>
+      </g>
+    </g>
+  }
 }

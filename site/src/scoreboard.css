@@ -1,0 +1,39 @@
+.scoreboard {
+  position: absolute;
+  inset: 14px 20px auto;
+  display: flex;
+  justify-content: space-between;
+  align-items: start;
+  text-shadow: 0 1px 3px #06131c99;
+}
+
+hgroup { max-width: 17rem; }
+h2 { margin: 0; font-size: 1.5rem; }
+hgroup p { margin: 2px 0 0; font-size: 0.88rem; line-height: 1.3; color: #dcebf2; }
+
+dl { display: flex; gap: 26px; margin: 0; text-align: center; }
+dt { font-size: 0.72rem; letter-spacing: 0.08em; text-transform: uppercase; color: #dcebf2; }
+dd { margin: 0; font: 700 2rem/1.1 var(--font-heading); }
+dd small { font-size: 1rem; color: #dcebf2; }
+
+.commentary {
+  min-height: 2.3rem;
+  margin: 0;
+  padding: 8px 12px 6px;
+  font-size: 0.95rem;
+  text-align: center;
+  background: var(--panel);
+}
+
+.commentary span { color: var(--faint); }
+
+@media (max-width: 720px) {
+  .scoreboard { inset: 8px 10px auto; }
+  h2 { max-width: 7rem; font-size: 1rem; line-height: 1.15; }
+  hgroup p { display: none; }
+  dl { gap: 9px; }
+  dt { font-size: 0.55rem; letter-spacing: 0.02em; }
+  dd { font-size: 1.2rem; }
+  dd small { font-size: 0.7rem; }
+  .commentary { display: grid; align-content: center; min-height: 3.1rem; padding: 4px; font-size: 0.82rem; }
+}

@@ -1,0 +1,28 @@
+import ./game
+import ./words
+
+// It lies over the top corners of the scene.
+pub view Scoreboard() {
+  <div class="scoreboard">
+    <hgroup>
+      <h2>{game.stall.name}</h2>
+      <p>{game.stall.blurb}</p>
+    </hgroup>
+    <dl>
+      <div>
+        <dt>"Sold"</dt> <dd>
+          {game.round.sold()}<small>"/{game.round.market.tickets.size}"</small>
+        </dd>
+      </div>
+      <div><dt>"Streak"</dt> <dd>{game.round.current_streak()}</dd></div>
+    </dl>
+  </div>
+}
+
+pub view Commentary() {
+  <p class="commentary" role="status">
+    <b>{words.report(game.round)}</b>
+    " "
+    <span>{words.advice(game.round)}</span>
+  </p>
+}

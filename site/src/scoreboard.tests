@@ -1,0 +1,40 @@
+import test_tabs { BrowserTab, css, wait }
+import ./player { aim_and_release, open_game, scores, throw_all }
+
+with test_tabs
+
+fn said(tab: BrowserTab) -> List<Text> { tab.texts(css(".shout, .commentary b")) }
+fn advice(tab: BrowserTab) -> Text { tab.texts(css(".commentary span")).join("") }
+
+test "a sale is counted when its fish lands, and a miss ends the streak" {
+  tab = open_game()
+  throw_all(tab, [4])
+  aim_and_release(tab, 1)
+  expect scores(tab)[..2] == ["0/6", "0"]
+  wait(750ms)
+  expect scores(tab)[..2] == ["1/6", "1"] and said(tab) == ["Sold!", "Sold a King to No. 1."]
+  throw_all(tab, [1, 2])
+  expect scores(tab)[..2] == ["3/6", "3"]
+  expect said(tab) == ["3 in a row!", "Sold a Sockeye to No. 3."]
+  throw_all(tab, [2])
+  expect scores(tab)[..2] == ["3/6", "0"]
+  expect said(tab) == ["Wrong fish!", "No. 4 wanted a Pink, not a King."]
+}
+
+test "each other kind of miss is explained" {
+  tab = open_game()
+  throw_all(tab, [1])
+  expect said(tab) == ["Whose is it?", "Nobody was there for that Sockeye."]
+  throw_all(tab, [2])
+  expect said(tab) == ["No fish!", "Nothing came down for No. 1."]
+  throw_all(tab, [1])
+  expect said(tab) == ["Dropped!", "2 fish came down at once."]
+  expect scores(tab)[..2] == ["0/6", "0"]
+}
+
+test "the advice follows the fish in hand, and leaves out a ticket that's taken" {
+  tab = open_game()
+  expect advice(tab) == "Hold until the Sockeye ticket lights up, then let go."
+  throw_all(tab, [2])
+  expect advice(tab) == "No free King ticket is in reach, so avoid a clash."
+}

@@ -1,0 +1,40 @@
+// What the page says about a round.
+import ./round { Round }
+
+// The wrapper's word on the latest beat.
+pub fn shout(round: Round) -> Text? {
+  match round.outcome(round.beat) {
+    :sale(_) if round.current_streak() >= 3 => "{round.current_streak()} in a row!"
+    :sale(_) => "Sold!"
+    :wrong_fish(_) => "Wrong fish!"
+    :unwanted(_) => "Whose is it?"
+    :drop => "Dropped!"
+    :empty_handed => "No fish!"
+    :quiet => none
+  }
+}
+
+// A sentence that explains the latest beat, or nothing if nothing happened on it.
+pub fn report(round: Round) -> Text {
+  market = round.market
+  customer = "No. {round.beat - market.opening + 1}"
+  wanted = market.ticket_on(round.beat)?.label else "fish"
+  match round.outcome(round.beat) {
+    :sale(_) => "Sold a {wanted} to {customer}."
+    :wrong_fish(fish) => "{customer} wanted a {wanted}, not a {market.ice[fish].label}."
+    :unwanted(fish) => "Nobody was there for that {market.ice[fish].label}."
+    :drop => "{round.arrivals(round.beat).size} fish came down at once."
+    :empty_handed => "Nothing came down for {customer}."
+    :quiet => ""
+  }
+}
+
+// What to do with the fish in hand. It doesn't say which of several tickets is the right one.
+pub fn advice(round: Round) -> Text {
+  kind = round.in_hand() else return ""
+  match round.fitting_heights().size {
+    0 => "No free {kind.label} ticket is in reach, so avoid a clash."
+    1 => "Hold until the {kind.label} ticket lights up, then let go."
+    else => "This {kind.label} has a choice of tickets. See what's next."
+  }
+}
