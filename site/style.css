@@ -38,9 +38,11 @@ h1 { margin: 0; font-size: 1.6rem; color: var(--salmon); }
 
 .stall { overflow: hidden; border-radius: 16px; }
 .stage { position: relative; }
+.panel { padding: 12px 18px 6px; border-radius: 16px; background: #102a39; }
 
 @media (max-width: 720px) {
   main { padding-inline: 6px; }
+  .panel { padding-inline: 8px; }
 }
 
 @media (prefers-reduced-motion: reduce) {

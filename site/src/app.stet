@@ -1,4 +1,6 @@
+import ./chart { AimedArc, Chart, Playhead }
 import ./controls { Controls }
+import ./game
 import ./scene { Scene }
 import ./scoreboard { Commentary, Scoreboard }
 
@@ -10,5 +12,15 @@ view Page() {
       <Commentary/>
       <Controls/>
     </div>
+    <ThisRound/>
   </main>
+}
+
+view ThisRound() {
+  <section id="this-round" class="panel" aria-label="This round">
+    <Chart round={game.round}>
+      <Playhead time={game.play.time()}/>
+      if game.aim is some(height) { <AimedArc round={game.round} height={height}/> }
+    </Chart>
+  </section>
 }

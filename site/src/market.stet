@@ -96,3 +96,5 @@ pub fn Market.ticket_on(self, beat: Int) -> Salmon? {
 
 // The beat on which the last ticket is called.
 pub fn Market.closing(self) -> Int { @opening + @tickets.size - 1 }
+
+pub fn Market.highest(self) -> Height { @heights[@heights.size - 1] }
