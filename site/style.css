@@ -26,7 +26,8 @@ main {
   display: grid;
   grid-template-columns: minmax(0, 1fr);
   gap: 12px;
-  max-width: 1200px;
+  /* A short window gets a narrower page, so that the scene and the controls fit in it together. */
+  max-width: clamp(940px, 300vh - 1260px, 1320px);
   margin: 0 auto;
   padding: 10px 20px 48px;
   color: var(--paper);
@@ -35,6 +36,8 @@ main {
 }
 
 h1 { margin: 0; font-size: 1.6rem; color: var(--salmon); }
+
+h2 { margin: 0; font-family: var(--font-heading); }
 
 .stall { overflow: hidden; border-radius: 16px; }
 .stage { position: relative; }

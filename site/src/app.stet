@@ -1,3 +1,4 @@
+import ./best { BestStreak }
 import ./chart { AimedArc, Chart, Playhead }
 import ./controls { Controls }
 import ./game
@@ -13,6 +14,7 @@ view Page() {
       <Controls/>
     </div>
     <ThisRound/>
+    <BestStreak/>
   </main>
 }
 

@@ -1,13 +1,27 @@
 // The page's state, and the clock that drives it.
+import storage
 import ./play { Play }
-import ./stalls
+import ./records { Records }
+import ./round { Round }
+import ./stalls { Stall }
 
 pub var stall = stalls.first_light
 pub var play = Play(stalls.first_light.market, :patient)
 
 // Most views read these and not `play`, so that they aren't drawn again on every frame.
 pub live round = @play.round
+pub live pace = @play.pace
 pub live aim = @play.aim()
+
+live saved = storage.slot("records", Records {})
+
+// The round that holds the record for a stall, at the current pace.
+pub fn best_at(place: Stall) -> Round? {
+  @saved.value.best(records.key(place.id, @pace), place.market)
+}
+
+pub live best = best_at(@stall)
+pub live best_streak = @best?.best_streak().length else 0
 
 pub fn press() { @play.press() }
 pub fn release() { @play.release() }
@@ -20,9 +34,22 @@ task keep_time {
   var last_frame = await next_frame_ms()
   loop {
     now = await next_frame_ms()
-    @play.advance(max(now - last_frame, 0))
+    advance(max(now - last_frame, 0))
     last_frame = now
   }
+}
+
+fn advance(elapsed_ms: Int) {
+  beat = @round.beat
+  @play.advance(elapsed_ms)
+  if @round.beat > beat { keep_record() }
+}
+
+// A record is saved as soon as it's set, so it counts even if the round is never finished.
+fn keep_record() {
+  if @round.best_streak().length <= @best_streak { return }
+  (key, latest) = (records.key(@stall.id, @pace), @round)
+  @saved.change(it => it.offer(key, latest))
 }
 
 fn next_frame_ms() -> Int {

@@ -27,6 +27,14 @@ pub type Outcome =
 
 pub fn Round.new(market: Market) -> Round { Round { market, throws: [], beat: 0 } }
 
+// Picks up a round from its throws. It's none if they couldn't have been made at this market.
+pub fn Round.restore(market: Market, throws: [Height], beat: Int) -> Round? {
+  if beat < 0 or throws.size > market.ice.size { return none }
+  if throws.size < min(beat, market.ice.size) or throws.size - 1 > beat { return none }
+  if not throws.all(height => market.heights.has(height)) { return none }
+  Round { market, throws, beat }
+}
+
 // The number of the fish that will be thrown next, if any are left.
 pub fn Round.next_fish(self) -> Int? {
   if @throws.size < @market.ice.size { @throws.size } else { none }
@@ -129,7 +137,7 @@ pub fn Round.last_beat(self) -> Int {
 
 // Whether each ticket that has been called so far was a sale.
 pub fn Round.sales(self) -> List<Bool> {
-  called = (@beat + 1 - @market.opening).clamp(0, @market.tickets.size)
+  called = (@beat - @market.opening + 1).clamp(0, @market.tickets.size)
   List.filled_by(called, ticket => @outcome(@market.opening + ticket) is :sale(_))
 }
 

@@ -15,6 +15,7 @@ pub view Scoreboard() {
         </dd>
       </div>
       <div><dt>"Streak"</dt> <dd>{game.round.current_streak()}</dd></div>
+      <div><dt>"Best"</dt> <dd>{game.best_streak}</dd></div>
     </dl>
   </div>
 }

@@ -10,14 +10,14 @@ test "a sale is counted when its fish lands, and a miss ends the streak" {
   tab = open_game()
   throw_all(tab, [4])
   aim_and_release(tab, 1)
-  expect scores(tab)[..2] == ["0/6", "0"]
+  expect scores(tab) == ["0/6", "0", "0"]
   wait(750ms)
-  expect scores(tab)[..2] == ["1/6", "1"] and said(tab) == ["Sold!", "Sold a King to No. 1."]
+  expect scores(tab) == ["1/6", "1", "1"] and said(tab) == ["Sold!", "Sold a King to No. 1."]
   throw_all(tab, [1, 2])
-  expect scores(tab)[..2] == ["3/6", "3"]
+  expect scores(tab) == ["3/6", "3", "3"]
   expect said(tab) == ["3 in a row!", "Sold a Sockeye to No. 3."]
   throw_all(tab, [2])
-  expect scores(tab)[..2] == ["3/6", "0"]
+  expect scores(tab) == ["3/6", "0", "3"]
   expect said(tab) == ["Wrong fish!", "No. 4 wanted a Pink, not a King."]
 }
 
@@ -29,7 +29,7 @@ test "each other kind of miss is explained" {
   expect said(tab) == ["No fish!", "Nothing came down for No. 1."]
   throw_all(tab, [1])
   expect said(tab) == ["Dropped!", "2 fish came down at once."]
-  expect scores(tab)[..2] == ["0/6", "0"]
+  expect scores(tab) == ["0/6", "0", "0"]
 }
 
 test "the advice follows the fish in hand, and leaves out a ticket that's taken" {

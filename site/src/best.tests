@@ -1,0 +1,61 @@
+import test_tabs { BrowserTab, css, wait }
+import ./player { open_game, scores, throw_all }
+
+with test_tabs
+
+fn best_chart(tab: BrowserTab) -> Text { tab.name_of(css("#best .arcs")) }
+fn headline(tab: BrowserTab) -> List<Text> { tab.texts(css("#best strong")) }
+
+test "there's no chart until there's a sale" {
+  tab = open_game()
+  throw_all(tab, [4])
+  expect tab.count(css("#best .arcs")) == 0 and tab.has_text(css("#best"), "Make a sale")
+  throw_all(tab, [1])
+  expect headline(tab) == ["1 sale, No. 1"]
+  expect best_chart(tab) == "Throws of 4 1, with a streak of 1"
+}
+
+test "a streak from an unfinished round outlasts a reload, and a worse round" {
+  tab = open_game()
+  throw_all(tab, [4, 4, 1, 3])
+  tab.close()
+
+  again = open_game()
+  expect scores(again) == ["0/6", "0", "2"] and headline(again) == ["2 in a row, Nos. 2 to 3"]
+  throw_all(again, [4, 1, 4])
+  expect scores(again) == ["1/6", "0", "2"]
+  expect best_chart(again) == "Throws of 4 4 1 3, with a streak of 2"
+}
+
+test "two tabs that play at once keep the better streak" {
+  (first, second) = (open_game(), open_game())
+  for (good, poor) in [(4, 4), (1, 4), (1, 1), (3, 3), (1, 3), (2, 3)] {
+    throw_all(first, [good])
+    throw_all(second, [poor])
+  }
+
+  wait(3s)
+  expect headline(first) == ["All 6 in a row"] and headline(second) == ["All 6 in a row"]
+}
+
+test "a shorter streak doesn't replace a record that this tab hasn't heard of" {
+  tab = open_game()
+  perfect = `{"by_key":{"first-light/patient":{"throws":[4,1,1,3,1,2],"beat":7}}}`
+  tab.store(:local, "records", perfect, is_heard: false)
+  throw_all(tab, [4, 1])
+  expect headline(tab) == ["All 6 in a row"]
+}
+
+test "the game goes on if what's saved is damaged" {
+  tab = open_game()
+  tab.store(:local, "records", "not a record")
+  throw_all(tab, [4, 1])
+  expect scores(tab) == ["1/6", "1", "1"]
+}
+
+test "the game goes on if nothing can be saved" {
+  tab = open_game()
+  tab.set_storage_full(true)
+  throw_all(tab, [4, 1, 1])
+  expect scores(tab)[..2] == ["2/6", "2"]
+}

@@ -1,0 +1,36 @@
+// The best streak at each market. A record is the throws that made it and not a number, so its
+// length and its chart both come from the same rules as a live round's.
+import json { Json }
+import ./market { Height, Market }
+import ./pace { Pace }
+import ./round { Round }
+
+pub data Record { throws: List<Height>, beat: Int }
+Record is Json
+
+pub data Records { by_key: Map<Text, Record> = Map() }
+Records is Json
+
+// Each pace has its own records.
+pub fn key(stall_id: Str, pace: Pace) -> Text { "{stall_id}/{pace.name}" }
+
+// A record that doesn't fit the market is ignored.
+pub fn Records.best(self, key: Str, market: Market) -> Round? {
+  record = try @by_key.get(key)
+  Round.restore(market, record.throws, record.beat)
+}
+
+pub fn Records.length(self, key: Str, market: Market) -> Int {
+  @best(key, market)?.best_streak().length else 0
+}
+
+// Keeps the round if its streak beats the record.
+pub fn Records.offer(edit self, key: Str, round: Round) {
+  claim @length(key, round.market)
+    == max(old @length(key, round.market), round.best_streak().length)
+  claim every other, record in old @by_key { other == key or @by_key.get(other) == record }
+
+  if round.best_streak().length > @length(key, round.market) {
+    @by_key[key] = Record { throws: round.throws, beat: round.beat }
+  }
+}
