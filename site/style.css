@@ -35,8 +35,6 @@ main {
   outline: none;
 }
 
-h1 { margin: 0; font-size: 1.6rem; color: var(--salmon); }
-
 h2 { margin: 0; font-family: var(--font-heading); }
 
 .stall { overflow: hidden; border-radius: 16px; }

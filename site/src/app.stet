@@ -2,12 +2,14 @@ import ./best { BestStreak }
 import ./chart { AimedArc, Chart, Playhead }
 import ./controls { Controls }
 import ./game
+import ./picker { Picker }
 import ./scene { Scene }
 import ./scoreboard { Commentary, Scoreboard }
+import ./toolbar { Toolbar }
 
 view Page() {
   <main class="dark" on.keydown={controls.key_down(event)} on.keyup={controls.key_up(event)}>
-    <header><h1>"Salmon in the Air"</h1></header>
+    <Toolbar/>
     <div class="stall">
       <div class="stage"><Scene/><Scoreboard/></div>
       <Commentary/>
@@ -15,6 +17,7 @@ view Page() {
     </div>
     <ThisRound/>
     <BestStreak/>
+    <Picker/>
   </main>
 }
 

@@ -39,6 +39,7 @@
 .waiting li { margin: 0; }
 
 .throw {
+  position: relative;
   display: grid;
   place-content: center;
   gap: 2px;
@@ -57,6 +58,10 @@
 .throw b { font: 700 1.4rem var(--font-heading); }
 .throw small { color: inherit; font-size: 0.85rem; }
 .throw.down { translate: 0 5px; background: var(--gold); box-shadow: 0 1px 0 #b9821a; }
+.throw[aria-disabled="true"] { opacity: 0.35; }
+
+.fuse { position: absolute; inset: auto 14px 12px; border-radius: 4px; background: #2b120a33; }
+.fuse span { display: block; height: 8px; border-radius: 4px; background: #2b120a; }
 
 @keyframes slide-in { from { translate: -30% 0; opacity: 0; } }
 

@@ -63,7 +63,15 @@ view ThrowButton() {
       :holding(_) => <b>{flight_time()}</b> <small>"Let go to throw"</small>
       :ready(_) => <b>{flight_time()}</b> <small>"Leaves on the beat"</small>
     }
+    if game.play.is_rolling and game.round.in_hand() is not none { <Fuse/> }
   </button>
+}
+
+// In a rush, this burns down to the beat on which the fish will leave.
+view Fuse() {
+  live left = F64(game.round.throws.size) - game.play.time()
+
+  <span class="fuse"><span style.width="{(100.0 * @left).round()}%"></span></span>
 }
 
 fn flight_time() -> Text { Int(game.aim else 1).with_noun("beat", "beats") }

@@ -1,10 +1,13 @@
 // The page's state, and the clock that drives it.
 import storage
+import time { Date }
+import ./pace { Pace }
 import ./play { Play }
 import ./records { Records }
 import ./round { Round }
 import ./stalls { Stall }
 
+pub var all_stalls = stalls.all(today())
 pub var stall = stalls.first_light
 pub var play = Play(stalls.first_light.market, :patient)
 
@@ -22,6 +25,24 @@ pub fn best_at(place: Stall) -> Round? {
 
 pub live best = best_at(@stall)
 pub live best_streak = @best?.best_streak().length else 0
+
+fn today() -> Date { time.date(Clock.now() + 1m * Window.utc_offset_minutes()) }
+
+pub fn start(place: Stall) { start_at_pace(place, @pace) }
+
+// A round is played at one pace throughout, so changing it starts over.
+pub fn set_pace(new_pace: Pace) {
+  if new_pace != @pace { start_at_pace(@stall, new_pace) }
+}
+
+fn start_at_pace(place: Stall, new_pace: Pace) {
+  @stall = place
+  @play = Play(place.market, new_pace)
+
+  // Otherwise Space would press the button that led here, and start over again.
+  Window.focus("throw")
+  Window.scroll("html", 0, 0)
+}
 
 pub fn press() { @play.press() }
 pub fn release() { @play.release() }
@@ -59,7 +80,7 @@ fn next_frame_ms() -> Int {
 // A button that's let go in another window is never reported.
 task pause_when_away {
   loop {
-    await Window.wait_for(["blur"])
+    await Window.wait_for(["blur", "visibilitychange"])
     pause()
   }
 }

@@ -25,3 +25,7 @@ pub fn in_hand(tab: BrowserTab) -> List<Text> { tab.texts(css(".held b")) }
 
 // The figures over the scene, from left to right.
 pub fn scores(tab: BrowserTab) -> List<Text> { tab.texts(css(".scoreboard dd")) }
+
+pub fn choose_market(tab: BrowserTab, name: Str) {
+  tab.click(css("#markets button", showing: name))
+}

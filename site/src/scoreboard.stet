@@ -21,9 +21,17 @@ pub view Scoreboard() {
 }
 
 pub view Commentary() {
+  live is_paused =
+    game.pace == :rush and not game.play.is_rolling and game.round.in_hand() is not none
+  live advice = if @is_paused {
+    "The beat waits until you throw, and then it won't stop."
+  } else {
+    words.advice(game.round)
+  }
+
   <p class="commentary" role="status">
     <b>{words.report(game.round)}</b>
     " "
-    <span>{words.advice(game.round)}</span>
+    <span>{@advice}</span>
   </p>
 }

@@ -1,0 +1,41 @@
+// The markets to choose from, each with a small chart of its best streak.
+import icons { Icon }
+import ./chart { Arcs }
+import ./game
+import ./stalls { Stall }
+
+pub view Picker() {
+  <section id="markets">
+    <h2>"Markets"</h2>
+    <ul>
+      for stall in game.all_stalls { <li><Card stall={stall}/></li> }
+    </ul>
+  </section>
+}
+
+view Card(stall: Stall) {
+  live best = game.best_at(stall)
+  live orders = stall.market.tickets.size
+  live length = @best?.best_streak().length else 0
+  live heights = stall.market.heights.map(height => "{height}").join(" ")
+
+  <button class="plain" aria-current={stall.id == game.stall.id} on.click={game.start(stall)}>
+    <b>{stall.name}</b>
+    <small>"{@orders} orders · heights {@heights}"</small>
+    if @best is some(best) {
+      <Arcs round={best}/>
+    } else {
+      <span class="blurb">{stall.blurb}</span>
+    }
+    <span class="record" class.perfect={@length == @orders}>
+      if @length == @orders {
+        <Icon name={icons.star}/>
+        "Sold out"
+      } else if @length > 0 {
+        "Best streak {@length}"
+      } else {
+        "No streak yet"
+      }
+    </span>
+  </button>
+}

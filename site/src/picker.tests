@@ -1,0 +1,45 @@
+import test_tabs { BrowserTab, css, open_blank_tab, wait }
+import ./player { choose_market, in_hand, open_game, scores, throw_all }
+
+with test_tabs
+
+fn card_records(tab: BrowserTab) -> List<Text> { tab.texts(css("#markets .record")) }
+
+test "choosing a market starts it, and Space then throws" {
+  tab = open_game()
+  throw_all(tab, [4, 1])
+  choose_market(tab, "Odd Lots")
+  expect tab.texts(css(".scoreboard h2")) == ["Odd Lots"] and scores(tab) == ["0/12", "0", "0"]
+  expect tab.texts(css(`#markets [aria-current="true"] small`)) == ["12 orders · heights 1 3 5"]
+  expect in_hand(tab) == ["Coho"]
+
+  tab.key_down("space")
+  wait(450ms)
+  expect tab.texts(css(".notch.aimed")) == ["3"]
+  tab.key_up("space")
+  expect in_hand(tab) == ["Sockeye"]
+}
+
+test "each card has its own market's record, at the current pace" {
+  tab = open_game()
+  throw_all(tab, [4, 1, 1, 3, 1, 2])
+  wait(1s)
+  choose_market(tab, "Harbor Steps")
+  throw_all(tab, [4, 4, 1, 4])
+  expect card_records(tab)[..3] == ["Sold out", "Best streak 2", "No streak yet"]
+  expect tab.name_of(css("#markets li:nth-child(2) .arcs"))
+    == "Throws of 4 4 1 4, with a streak of 2"
+  tab.click("Rush hour")
+  expect card_records(tab)[..3] == ["No streak yet", "No streak yet", "No streak yet"]
+}
+
+test "the catch of the day goes by the player's own date" {
+  // The clock starts at 09:00 UTC on March 1, when it's still February in Honolulu.
+  tab = open_blank_tab(browser: "honolulu")
+  tab.set_time_zone("Pacific/Honolulu")
+  tab.visit("/")
+  other = open_game()
+  for player in [tab, other] { choose_market(player, "Catch of the Day") }
+  expect other.texts(css("#this-round .ice-row abbr")).join("") == "CKCPCPKSSPSPSSKCKK"
+  expect tab.texts(css("#this-round .ice-row abbr")).join("") != "CKCPCPKSSPSPSSKCKK"
+}

@@ -1,0 +1,76 @@
+import test_tabs { BrowserTab, becomes_true, css, wait }
+import ./player { aim_and_release, in_hand, open_game, scores, throw_all }
+
+with test_tabs
+
+fn thrown(tab: BrowserTab) -> Text { tab.texts(css("#this-round .ice-row small")).join(" ") }
+
+fn open_rush() -> BrowserTab {
+  tab = open_game()
+  tab.set_frame_rate(20)
+  tab.click("Rush hour")
+  tab
+}
+
+test "starting over clears the air and the hold, and keeps the record" {
+  tab = open_game()
+  throw_all(tab, [4, 1])
+  tab.key_down("space")
+  tab.click("Start over")
+  tab.key_up("space")
+  wait(2s)
+  expect thrown(tab) == "" and in_hand(tab) == ["Sockeye"] and scores(tab) == ["0/6", "0", "1"]
+}
+
+test "only a different pace starts the round over" {
+  tab = open_game()
+  throw_all(tab, [4])
+  tab.click("Take your time")
+  expect thrown(tab) == "4"
+  tab.click("Rush hour")
+  expect thrown(tab) == ""
+}
+
+test "a rush can be played perfectly, a throw to a beat" {
+  tab = open_rush()
+  aim_and_release(tab, 4)
+  for height in [1, 1, 3, 1, 2] {
+    aim_and_release(tab, height)
+    expect tab.is_visible("Leaves on the beat")
+    expect becomes_true(1900ms, () => tab.is_visible("Longer is higher"))
+  }
+
+  wait(2s)
+  expect scores(tab) == ["6/6", "6", "6"]
+}
+
+test "a rush waits for the first throw, and for none after that" {
+  tab = open_rush()
+  wait(5s)
+  expect thrown(tab) == "" and tab.count(css(".fuse")) == 0
+  aim_and_release(tab, 3)
+  wait(3700ms)
+  expect thrown(tab) == "3 1 1" and tab.count(css(".fuse")) == 1
+}
+
+test "Pause stops a rush on the next beat, and Space goes on with it" {
+  tab = open_rush()
+  aim_and_release(tab, 4)
+  tab.click("Pause")
+  wait(10s)
+  expect thrown(tab) == "4" and tab.has_text(css(".commentary"), "The beat waits")
+  aim_and_release(tab, 2)
+  wait(2s)
+  expect thrown(tab) == "4 2 1" and not tab.has_text(css(".commentary"), "The beat waits")
+}
+
+test "leaving the tab pauses a rush, and gives up the hold" {
+  tab = open_rush()
+  aim_and_release(tab, 4)
+  tab.key_down("space")
+  tab.hide()
+  wait(10s)
+  tab.show()
+  wait(10s)
+  expect thrown(tab) == "4" and tab.count(css(".aimed")) == 0
+}
