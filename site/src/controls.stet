@@ -7,7 +7,7 @@ pub view Controls() {
   <section class="controls" aria-label="Controls">
     <Hand/>
     <Rail/>
-    <ThrowButton/>
+    if game.is_playing { <ThrowButton/> } else { <YourTurnButton/> }
   </section>
 }
 
@@ -33,6 +33,13 @@ view Hand() {
       }
     </ol>
   </div>
+}
+
+view YourTurnButton() {
+  <button id="your-turn" class="throw" aria-label="Your turn" on.click={game.start(game.stall)}>
+    <b>"Your turn"</b>
+    <small>"Play {game.stall.name}"</small>
+  </button>
 }
 
 view ThrowButton() {
@@ -87,7 +94,8 @@ fn toggle_hold() {
 
 fn press_key(event: KeyEvent) {
   event.prevent_default()
-  if not event.repeat { game.press() }
+  if event.repeat { return }
+  if game.is_playing { game.press() } else { game.start(game.stall) }
 }
 
 // These two hear the whole page. Space throws when nothing has the focus, and is otherwise left to
@@ -98,7 +106,7 @@ pub fn key_down(event: KeyEvent) {
 }
 
 pub fn key_up(event: KeyEvent) {
-  if (event.key == " " or event.key == "Enter") and game.play.is_holding() {
+  if (event.key == " " or event.key == "Enter") and game.is_playing and game.play.is_holding() {
     event.prevent_default()
     game.release()
   }

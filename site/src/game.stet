@@ -1,20 +1,27 @@
 // The page's state, and the clock that drives it.
 import storage
 import time { Date }
+import ./demo
 import ./pace { Pace }
 import ./play { Play }
 import ./records { Records }
 import ./round { Round }
 import ./stalls { Stall }
 
+// The fishmonger plays by himself until the player takes over, and again if they ask to see how a
+// market is done.
+pub type Mode = welcome | watching | playing
+
+pub var mode = Mode.welcome
 pub var all_stalls = stalls.all(today())
 pub var stall = stalls.first_light
-pub var play = Play(stalls.first_light.market, :patient)
+pub var pace = Pace.patient
+pub var play = demo.opening()
 
 // Most views read these and not `play`, so that they aren't drawn again on every frame.
 pub live round = @play.round
-pub live pace = @play.pace
 pub live aim = @play.aim()
+pub live is_playing = @mode == :playing
 
 live saved = storage.slot("records", Records {})
 
@@ -28,39 +35,78 @@ pub live best_streak = @best?.best_streak().length else 0
 
 fn today() -> Date { time.date(Clock.now() + 1m * Window.utc_offset_minutes()) }
 
-pub fn start(place: Stall) { start_at_pace(place, @pace) }
-
-// A round is played at one pace throughout, so changing it starts over.
-pub fn set_pace(new_pace: Pace) {
-  if new_pace != @pace { start_at_pace(@stall, new_pace) }
-}
-
-fn start_at_pace(place: Stall, new_pace: Pace) {
+pub fn start(place: Stall) {
+  @mode = :playing
   @stall = place
-  @play = Play(place.market, new_pace)
+  @play = Play(place.market, @pace)
 
   // Otherwise Space would press the button that led here, and start over again.
   Window.focus("throw")
   Window.scroll("html", 0, 0)
 }
 
-pub fn press() { @play.press() }
-pub fn release() { @play.release() }
-pub fn cancel() { @play.cancel() }
-pub fn pause() { @play.pause() }
+// A round is played at one pace throughout, so changing it starts over.
+pub fn set_pace(new_pace: Pace) {
+  if new_pace == @pace { return }
+  @pace = new_pace
+  start(@stall)
+}
+
+pub fn watch_solution() {
+  @mode = :watching
+  @play = Play(@stall.market, :patient)
+  Window.focus("your-turn")
+}
+
+pub fn press() {
+  if @is_playing { @play.press() }
+}
+
+pub fn release() {
+  if @is_playing { @play.release() }
+}
+
+pub fn cancel() {
+  if @is_playing { @play.cancel() }
+}
+
+pub fn pause() {
+  if @is_playing { @play.pause() }
+}
+
+var prefers_stillness = Window.matches_media("(prefers-reduced-motion: reduce)")
+
+live is_clock_needed = match @mode {
+  :welcome => not @prefers_stillness
+  :watching => true
+  :playing => @play.is_moving()
+}
 
 task keep_time {
-  run while @play.is_moving()
+  run while @is_clock_needed
 
   var last_frame = await next_frame_ms()
   loop {
     now = await next_frame_ms()
-    advance(max(now - last_frame, 0))
+    elapsed_ms = max(now - last_frame, 0)
+    if @is_playing { advance_round(elapsed_ms) } else { demo.advance(edit @play, elapsed_ms) }
     last_frame = now
   }
 }
 
-fn advance(elapsed_ms: Int) {
+fn next_frame_ms() -> Int {
+  (await Window.next_frame()).to_int() else panic("a frame's time is a small number")
+}
+
+// The fishmonger takes a breath after each showing, and begins again.
+task repeat_demo {
+  run while not @is_playing and @round.is_over()
+
+  await sleep(2s)
+  @play = Play(@round.market, :patient)
+}
+
+fn advance_round(elapsed_ms: Int) {
   beat = @round.beat
   @play.advance(elapsed_ms)
   if @round.beat > beat { keep_record() }
@@ -71,10 +117,6 @@ fn keep_record() {
   if @round.best_streak().length <= @best_streak { return }
   (key, latest) = (records.key(@stall.id, @pace), @round)
   @saved.change(it => it.offer(key, latest))
-}
-
-fn next_frame_ms() -> Int {
-  (await Window.next_frame()).to_int() else panic("a frame's time is a small number")
 }
 
 // A button that's let go in another window is never reported.

@@ -4,7 +4,11 @@ import test_tabs { BrowserTab, becomes_true, css, open_tab, wait }
 pub const throw_button = "Hold to throw"
 
 // Opens the page, ready for the first throw at First Light.
-pub fn open_game() -> BrowserTab { open_tab("/") }
+pub fn open_game() -> BrowserTab {
+  tab = open_tab("/")
+  tab.click("Your turn")
+  tab
+}
 
 // Holds Space until the meter shows this height, and lets go.
 pub fn aim_and_release(tab: BrowserTab, height: Int) {

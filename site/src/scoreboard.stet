@@ -5,33 +5,46 @@ import ./words
 pub view Scoreboard() {
   <div class="scoreboard">
     <hgroup>
-      <h2>{game.stall.name}</h2>
-      <p>{game.stall.blurb}</p>
+      if game.mode == :welcome {
+        <h2>"Juggle the line into order"</h2>
+        <p>"The fish come off the ice in one order, and the customers want them in another."</p>
+      } else {
+        <h2>{game.stall.name}</h2>
+        <p>{game.stall.blurb}</p>
+      }
     </hgroup>
     <dl>
       <div>
-        <dt>"Sold"</dt> <dd>
-          {game.round.sold()}<small>"/{game.round.market.tickets.size}"</small>
-        </dd>
+        <dt>"Sold"</dt>
+        <dd>{game.round.sold()} <small>"/{game.round.market.tickets.size}"</small></dd>
       </div>
-      <div><dt>"Streak"</dt> <dd>{game.round.current_streak()}</dd></div>
-      <div><dt>"Best"</dt> <dd>{game.best_streak}</dd></div>
+      <div><dt>"Streak"</dt><dd>{game.round.current_streak()}</dd></div>
+      if game.is_playing { <div><dt>"Best"</dt><dd>{game.best_streak}</dd></div> }
     </dl>
   </div>
 }
 
 pub view Commentary() {
-  live is_paused =
-    game.pace == :rush and not game.play.is_rolling and game.round.in_hand() is not none
-  live advice = if @is_paused {
-    "The beat waits until you throw, and then it won't stop."
-  } else {
-    words.advice(game.round)
+  <p class="commentary" role="status">
+    match game.mode {
+      :welcome => {
+        <b>"Hold longer to throw higher. "</b>
+        <span>"Higher fish stay up for more beats, so later ones slip under."</span>
+      }
+      :watching => {
+        <b>"Here's one way to serve everyone. "</b>
+        <span>"Try it yourself whenever you like."</span>
+      }
+      :playing => <b>"{words.report(game.round)} "</b> <span>{next_step()}</span>
+    }
+  </p>
+}
+
+fn next_step() -> Text {
+  is_paused = game.pace == :rush and not game.play.is_rolling and game.round.in_hand() is not none
+  if is_paused {
+    return "The beat waits until you throw, and then it won't stop."
   }
 
-  <p class="commentary" role="status">
-    <b>{words.report(game.round)}</b>
-    " "
-    <span>{@advice}</span>
-  </p>
+  words.advice(game.round)
 }

@@ -30,6 +30,10 @@ pub view Toolbar() {
         <Icon name={icons.rotate_ccw}/>
         <span>"Start over"</span>
       </button>
+      <button class="ghost" on.click={game.watch_solution()}>
+        <Icon name={icons.eye}/>
+        <span>"Show me"</span>
+      </button>
       <button class="ghost" on.click={Window.scroll_to("markets")}>
         <Icon name={icons.store}/>
         <span>"Markets"</span>
