@@ -10,6 +10,7 @@
   --ink: #1c2a33;
   --salmon: #ff8562;
   --gold: #ffd45c;
+  --torn-edge: conic-gradient(from -45deg at bottom, #0000, #000 1deg 89deg, #0000 90deg) 50% / 10px 100%;
   --font-heading: "Rockwell", "Roboto Slab", "Iowan Old Style", Georgia, serif;
 }
 

@@ -3,6 +3,7 @@ import ./chart { AimedArc, Chart, Playhead }
 import ./controls { Controls }
 import ./game
 import ./picker { Picker }
+import ./receipt { Receipt }
 import ./scene { Scene }
 import ./scoreboard { Commentary, Scoreboard }
 import ./toolbar { Toolbar }
@@ -11,7 +12,11 @@ view Page() {
   <main class="dark" on.keydown={controls.key_down(event)} on.keyup={controls.key_up(event)}>
     <Toolbar/>
     <div class="stall">
-      <div class="stage"><Scene/><Scoreboard/></div>
+      <div class="stage">
+        <Scene/>
+        <Scoreboard/>
+        if game.is_playing and game.round.is_over() { <Receipt/> }
+      </div>
       <Commentary/>
       <Controls/>
     </div>

@@ -24,7 +24,7 @@ fn summary(round: Round) -> Text {
   match streak.length {
     0 => "No sales"
     1 => "1 sale, No. {streak.first + 1}"
-    length if length == round.market.tickets.size => "All {length} in a row"
+    length if round.is_sold_out() => "All {length} in a row"
     length => "{length} in a row, Nos. {streak.first + 1} to {streak.first + length}"
   }
 }

@@ -17,6 +17,7 @@ pub var all_stalls = stalls.all(today())
 pub var stall = stalls.first_light
 pub var pace = Pace.patient
 pub var play = demo.opening()
+pub var has_set_record = false
 
 // Most views read these and not `play`, so that they aren't drawn again on every frame.
 pub live round = @play.round
@@ -33,12 +34,22 @@ pub fn best_at(place: Stall) -> Round? {
 pub live best = best_at(@stall)
 pub live best_streak = @best?.best_streak().length else 0
 
+// The stall after the current one, unless that's the last.
+pub live next_stall = @all_stalls.get((@all_stalls.find(@stall) else 0) + 1)
+
+// Someone who comes back is offered the first market that they haven't sold out.
+task pick_up_where_left_off {
+  unfinished = @all_stalls.first_where(place => not (best_at(place)?.is_sold_out() else false))
+  if unfinished is some(place) { @stall = place }
+}
+
 fn today() -> Date { time.date(Clock.now() + 1m * Window.utc_offset_minutes()) }
 
 pub fn start(place: Stall) {
   @mode = :playing
   @stall = place
   @play = Play(place.market, @pace)
+  @has_set_record = false
 
   // Otherwise Space would press the button that led here, and start over again.
   Window.focus("throw")
@@ -117,6 +128,7 @@ fn keep_record() {
   if @round.best_streak().length <= @best_streak { return }
   (key, latest) = (records.key(@stall.id, @pace), @round)
   @saved.change(it => it.offer(key, latest))
+  @has_set_record = @best == latest
 }
 
 // A button that's let go in another window is never reported.

@@ -17,6 +17,7 @@ view Card(stall: Stall) {
   live best = game.best_at(stall)
   live orders = stall.market.tickets.size
   live length = @best?.best_streak().length else 0
+  live is_sold_out = @best?.is_sold_out() else false
   live heights = stall.market.heights.map(height => "{height}").join(" ")
 
   <button class="plain" aria-current={stall.id == game.stall.id} on.click={game.start(stall)}>
@@ -27,8 +28,8 @@ view Card(stall: Stall) {
     } else {
       <span class="blurb">{stall.blurb}</span>
     }
-    <span class="record" class.perfect={@length == @orders}>
-      if @length == @orders {
+    <span class="record" class.perfect={@is_sold_out}>
+      if @is_sold_out {
         <Icon name={icons.star}/>
         "Sold out"
       } else if @length > 0 {

@@ -28,8 +28,7 @@
   line-height: 1.25;
   color: var(--ink);
   background: var(--paper);
-  /* The lower edge is torn. */
-  mask: conic-gradient(from -45deg at bottom, #0000, #000 1deg 89deg, #0000 90deg) 50% / 10px 100%;
+  mask: var(--torn-edge);
 }
 
 .slip small { color: #6b5d4a; font-size: 0.7rem; white-space: nowrap; }

@@ -143,6 +143,8 @@ pub fn Round.sales(self) -> List<Bool> {
 
 pub fn Round.sold(self) -> Int { @sales().count(is_sale => is_sale) }
 
+pub fn Round.is_sold_out(self) -> Bool { @sold() == @market.tickets.size }
+
 pub fn Round.best_streak(self) -> Streak { streak.longest(@sales()) }
 
 pub fn Round.current_streak(self) -> Int { streak.current(@sales()) }

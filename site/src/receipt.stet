@@ -1,0 +1,36 @@
+// How the round went, and what to do next.
+import ./game
+
+pub view Receipt() {
+  live round = game.round
+  live next = if @round.is_sold_out() { game.next_stall } else { none }
+
+  <section id="receipt" class="light" aria-labelledby="verdict">
+    <h2 id="verdict">
+      if @round.is_sold_out() { "Sold out!" } else { "Closing time" }
+    </h2>
+    <dl>
+      <div>
+        <dt>"Customers served"</dt><dd>"{@round.sold()} of {@round.market.tickets.size}"</dd>
+      </div>
+      <div>
+        <dt>
+          "Longest streak" if game.has_set_record { " " <mark>"New best"</mark> }
+        </dt>
+        <dd>{@round.best_streak().length}</dd>
+      </div>
+      <div><dt>"Fish for the cat"</dt><dd>{@round.wasted().size}</dd></div>
+    </dl>
+    <footer>
+      if @next is some(stall) {
+        <button class="primary" autofocus on.click={game.start(stall)}>"Next market"</button>
+        <button on.click={game.start(game.stall)}>"Play again"</button>
+      } else {
+        <button class="primary" autofocus on.click={game.start(game.stall)}>"Play again"</button>
+        if not @round.is_sold_out() {
+          <button on.click={game.watch_solution()}>"See it done"</button>
+        }
+      }
+    </footer>
+  </section>
+}

@@ -1,0 +1,41 @@
+import test_tabs { BrowserTab, css, wait }
+import ./player { in_hand, open_game, scores, throw_all }
+
+with test_tabs
+
+fn lines(tab: BrowserTab) -> List<Text> { tab.texts(css("#receipt h2, #receipt dl div")) }
+
+test "a perfect round sells out, and leads to the next market" {
+  tab = open_game()
+  throw_all(tab, [4, 1, 1, 3, 1, 2])
+  expect lines(tab) == []
+  wait(1s)
+  expect lines(tab)
+    == ["Sold out!", "Customers served 6 of 6", "Longest streak New best 6", "Fish for the cat 0"]
+  expect tab.is_focused("Next market")
+  tab.press("space")
+  expect tab.texts(css(".scoreboard h2")) == ["Harbor Steps"] and in_hand(tab) == ["King"]
+  expect lines(tab) == []
+
+  tab.reload()
+  expect tab.is_visible("Play Harbor Steps")
+}
+
+test "a round with a drop is totted up, and matching its streak isn't a new best" {
+  tab = open_game()
+  throw_all(tab, [4, 1, 1, 3, 2, 2])
+  wait(1s)
+  expect lines(tab) == [
+    "Closing time",
+    "Customers served 4 of 6",
+    "Longest streak New best 3",
+    "Fish for the cat 2",
+  ]
+  tab.click("Play again")
+  expect scores(tab) == ["0/6", "0", "3"]
+  throw_all(tab, [4, 1, 1, 3, 2, 2])
+  wait(1s)
+  expect lines(tab)[2] == "Longest streak 3"
+  tab.click("See it done")
+  expect lines(tab) == [] and tab.is_focused("Your turn")
+}
