@@ -97,6 +97,14 @@ test "a right click throws nothing" {
   expect in_hand(tab) == ["Sockeye"] and tab.count(css(".aimed")) == 0
 }
 
+test "the rail goes on moving after the last throw, until it's empty" {
+  tab = open_game()
+  throw_all(tab, [4, 1, 1, 3, 1, 2])
+  expect rail(tab)[0] == "No. 6 Coho Coming"
+  wait(1s)
+  expect rail(tab) == List.filled(7, "Nobody")
+}
+
 test "once the ice is empty, the button does nothing" {
   tab = open_game()
   throw_all(tab, [4, 1, 1, 3, 1, 2])

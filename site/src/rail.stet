@@ -7,7 +7,8 @@ import ./market { top_height }
 import ./round { Outcome }
 
 pub view Rail() {
-  live throw_beat = game.round.throws.size
+  // Once the ice is empty there are no more throws, so the beat moves the tickets along.
+  live throw_beat = max(game.round.throws.size, game.round.beat)
 
   <div class="rail">
     <ol class="tickets" aria-label="Tickets, soonest first">
