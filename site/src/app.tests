@@ -22,8 +22,10 @@ test "a longer hold aims at a later ticket, and stops at the highest throw" {
   tab.key_down("space")
   wait(450ms)
   expect tab.texts(css(".ticket.aimed")) == ["No. 1 King"] and tab.is_visible("2 beats")
+  expect tab.is_visible("Let go to throw")
   tab.key_repeat("space")
   wait(5s)
+  expect tab.is_visible("Too far? Esc or slide off")
   expect tab.texts(css(".ticket.aimed")) == ["No. 3 Sockeye"] and tab.is_visible("4 beats")
   tab.key_up("space")
   expect in_hand(tab) == ["King"]
@@ -42,7 +44,7 @@ test "the pointer holds and throws" {
   tab = open_game()
   tab.hover(throw_button)
   tab.pointer_down()
-  wait(1s)
+  wait(1500ms)
   tab.pointer_up()
   expect rail(tab)[2] == "No. 3 Sockeye Coming"
   wait(2s)
@@ -53,7 +55,7 @@ test "Enter holds and throws on the button" {
   tab = open_game()
   tab.focus(throw_button)
   tab.key_down("enter")
-  wait(1s)
+  wait(1500ms)
   tab.key_up("enter")
   expect rail(tab)[2] == "No. 3 Sockeye Coming" and tab.count(css(".aimed")) == 0
 }
@@ -61,7 +63,7 @@ test "Enter holds and throws on the button" {
 test "two clicks from a switch start and end a hold" {
   tab = open_game()
   tab.fire_event(throw_button, "click")
-  wait(1s)
+  wait(1500ms)
   tab.fire_event(throw_button, "click")
   expect rail(tab)[2] == "No. 3 Sockeye Coming"
 }

@@ -21,7 +21,7 @@ test "each arc spans its throw, from the middle of one beat to the middle of ano
   expect tab.attribute(within(".arc.king.in_streak"), "d") == "M15 100q5 -48 10 0"
   expect tab.attribute(within(".playhead"), "d") == "M25.00 0V100"
   tab.key_down("space")
-  wait(750ms)
+  wait(1s)
   expect tab.attribute(within(".arc.planned"), "d") == "M25 100q15 -144 30 0"
 }
 

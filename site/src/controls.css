@@ -57,6 +57,7 @@
 
 .throw b { font: 700 1.4rem var(--font-heading); }
 .throw small { color: inherit; font-size: 0.85rem; }
+.throw kbd { justify-self: center; margin-top: 4px; padding: 1px 16px; border: 1px solid; color: inherit; background: none; }
 .throw.down { translate: 0 5px; background: var(--gold); box-shadow: 0 1px 0 #b9821a; }
 .throw[aria-disabled="true"] { opacity: 0.35; }
 
@@ -64,6 +65,8 @@
 .fuse span { display: block; height: 8px; border-radius: 4px; background: #2b120a; }
 
 @keyframes slide-in { from { translate: -30% 0; opacity: 0; } }
+
+@media (hover: none) { .throw kbd { display: none; } }
 
 @media (max-width: 960px) {
   .controls { grid-template-columns: 2fr 3fr; gap: 12px; padding: 14px 8px 10px; }

@@ -66,8 +66,8 @@ view ThrowButton() {
     on.click={if @expects_click { @expects_click = false } else { toggle_hold() }}
   >
     match game.play.grip {
-      :idle => <b>"Hold to throw"</b> <small>"Longer is higher"</small>
-      :holding(_) => <b>{flight_time()}</b> <small>"Let go to throw"</small>
+      :idle => <b>"Hold to throw"</b> <small>"Longer is higher"</small> <kbd>"Space"</kbd>
+      :holding(_) => <b>{flight_time()}</b> <small>{hold_hint()}</small>
       :ready(_) => <b>{flight_time()}</b> <small>"Leaves on the beat"</small>
     }
     if game.play.is_rolling and game.round.in_hand() is not none { <Fuse/> }
@@ -82,6 +82,11 @@ view Fuse() {
 }
 
 fn flight_time() -> Text { Int(game.aim else 1).with_noun("beat", "beats") }
+
+// Someone who's still holding at the top may have gone past the height that they wanted.
+fn hold_hint() -> Str {
+  if game.play.aim_progress() < 1.0 { "Let go to throw" } else { "Too far? Esc or slide off" }
+}
 
 fn is_inside(event: PointerEvent) -> Bool {
   0.0 <= event.x <= event.width and 0.0 <= event.y <= event.height

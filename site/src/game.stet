@@ -31,6 +31,8 @@ pub fn best_at(place: Stall) -> Round? {
   @saved.value.best(records.key(place.id, @pace), place.market)
 }
 
+pub fn is_sold_out(place: Stall) -> Bool { best_at(place)?.is_sold_out() else false }
+
 pub live best = best_at(@stall)
 pub live best_streak = @best?.best_streak().length else 0
 
@@ -39,8 +41,8 @@ pub live next_stall = @all_stalls.get((@all_stalls.find(@stall) else 0) + 1)
 
 // Someone who comes back is offered the first market that they haven't sold out.
 task pick_up_where_left_off {
-  unfinished = @all_stalls.first_where(place => not (best_at(place)?.is_sold_out() else false))
-  if unfinished is some(place) { @stall = place }
+  unfinished = @all_stalls.find_where(place => not is_sold_out(place)) else return
+  @stall = @all_stalls[unfinished]
 }
 
 fn today() -> Date { time.date(Clock.now() + 1m * Window.utc_offset_minutes()) }

@@ -3,8 +3,8 @@ import ./market { Height, Heights }
 
 // A hold moves up to the next available height after each `step_ms`.
 pub table Pace | label: Str       | step_ms: Int {
-  patient      | "Take your time" | 300
-  rush         | "Rush hour"      | 200
+  patient      | "Take your time" | 400
+  rush         | "Rush hour"      | 250
 }
 
 pub type Millis = Int where it >= 0
@@ -46,9 +46,9 @@ pub proof fn a_longer_hold_is_never_lower(
   claim pace.height_after(short, heights) <= pace.height_after(long, heights)
 }
 
-// Each height can be thrown, by a hold anywhere within a fifth of a second.
+// Each height can be thrown, by a hold anywhere within a quarter of a second.
 pub proof fn every_height_has_a_hold(pace: Pace, heights: Heights, step: Int, held_ms: Millis) {
   require 0 <= step < heights.size
-  require pace.hold_for(step) <= held_ms < pace.hold_for(step) + 200
+  require pace.hold_for(step) <= held_ms < pace.hold_for(step) + 250
   claim pace.height_after(held_ms, heights) == heights[step]
 }

@@ -17,7 +17,7 @@ view Card(stall: Stall) {
   live best = game.best_at(stall)
   live orders = stall.market.tickets.size
   live length = @best?.best_streak().length else 0
-  live is_sold_out = @best?.is_sold_out() else false
+  live is_sold_out = game.is_sold_out(stall)
   live heights = stall.market.heights.map(height => "{height}").join(" ")
 
   <button class="plain" aria-current={stall.id == game.stall.id} on.click={game.start(stall)}>

@@ -12,7 +12,7 @@ fn Play.hold(edit self, ms: Int) {
 
 test "a patient beat waits for each throw" {
   var play = Play(small_market(), :patient)
-  play.hold(650)
+  play.hold(850)
   expect play.round.throws == [3]
   play.wait(350)
   expect play.time() == 0.5
@@ -23,16 +23,16 @@ test "a patient beat waits for each throw" {
 test "a throw that's let go early leaves on the beat" {
   var play = Play(small_market(), :patient)
   play.hold(0)
-  play.hold(300)
+  play.hold(400)
   expect play.round.throws == [1] and play.aim() == 2
-  play.wait(400)
+  play.wait(300)
   expect play.round.throws == [1, 2] and play.aim() is none
 }
 
 test "a patient hold carries on across a beat" {
   var play = Play(small_market(), :patient)
   play.hold(0)
-  play.hold(950)
+  play.hold(1250)
   expect play.round.throws == [1, 4]
 }
 
@@ -40,8 +40,8 @@ test "a rush starts with the first throw, and then throws an untouched fish as l
   var play = Play(small_market(), :rush)
   play.wait(5000)
   expect play.round.throws == []
-  play.hold(650)
-  play.wait(1790)
+  play.hold(800)
+  play.wait(1940)
   expect play.round.throws == [4]
   play.wait(10)
   expect play.round.throws == [4, 1]
@@ -50,7 +50,7 @@ test "a rush starts with the first throw, and then throws an untouched fish as l
 test "a rush throws a fish that's still being held, and the late release does nothing" {
   var play = Play(small_market(), :rush)
   play.hold(0)
-  play.wait(1500)
+  play.wait(1650)
   play.hold(700)
   expect play.round.throws == [1, 2] and play.aim() is none
 }
@@ -60,7 +60,7 @@ test "pressing again before the beat replaces the aim" {
   play.hold(0)
   play.hold(650)
   play.hold(250)
-  play.wait(900)
+  play.wait(1050)
   expect play.round.throws == [1, 2]
 }
 
@@ -71,8 +71,8 @@ test "a paused rush stops on the next beat, and goes on with the next throw" {
   play.pause()
   play.wait(10_000)
   expect play.round.throws == [1] and play.time() == 1.0
-  play.hold(450)
-  play.wait(1800)
+  play.hold(550)
+  play.wait(1950)
   expect play.round.throws == [1, 3, 1]
 }
 
@@ -105,7 +105,7 @@ test "whatever is pressed, time only goes forward and the round can be finished"
 
   for _ in 0..10 {
     play.hold(0)
-    play.wait(1800)
+    play.wait(1950)
   }
 
   expect play.round.is_over() and play.round.throws.size == 5 and not play.is_moving()

@@ -31,7 +31,7 @@ test "the aim has a dot for each beat, and the ice has the fish that are still t
   tab = open_game()
   expect tab.count(css(".on-ice")) == 5 and tab.count(css(".aim")) == 0
   tab.key_down("space")
-  wait(750ms)
+  wait(1s)
   expect tab.count(css(".aim circle")) == 3 and tab.texts(css(".mark.aimed")) == ["3"]
   tab.key_up("space")
   expect tab.count(css(".on-ice")) == 4 and tab.count(css(".on-ice .king")) == 1

@@ -1,5 +1,5 @@
 import test_tabs { BrowserTab, css, wait }
-import ./player { aim_and_release, open_game, scores, throw_all }
+import ./player { aim_and_release, choose_market, open_game, scores, throw_all }
 
 with test_tabs
 
@@ -37,4 +37,10 @@ test "the advice follows the fish in hand, and leaves out a ticket that's taken"
   expect advice(tab) == "Hold until the Sockeye ticket lights up, then let go."
   throw_all(tab, [2])
   expect advice(tab) == "No free King ticket is in reach, so avoid a clash."
+  throw_all(tab, [4])
+  expect advice(tab) == "A quick tap is enough for this Masu."
+
+  choose_market(tab, "Harbor Steps")
+  throw_all(tab, [4, 4, 1, 4])
+  expect advice(tab) == "This King has a choice of tickets. See what's next."
 }

@@ -37,7 +37,7 @@ test "a rush can be played perfectly, a throw to a beat" {
   for height in [1, 1, 3, 1, 2] {
     aim_and_release(tab, height)
     expect tab.is_visible("Leaves on the beat")
-    expect becomes_true(1900ms, () => tab.is_visible("Longer is higher"))
+    expect becomes_true(2s, () => tab.is_visible("Longer is higher"))
   }
 
   wait(2s)
@@ -49,7 +49,7 @@ test "a rush waits for the first throw, and for none after that" {
   wait(5s)
   expect thrown(tab) == "" and tab.count(css(".fuse")) == 0
   aim_and_release(tab, 3)
-  wait(3700ms)
+  wait(4s)
   expect thrown(tab) == "3 1 1" and tab.count(css(".fuse")) == 1
 }
 

@@ -32,9 +32,10 @@ pub fn report(round: Round) -> Text {
 // What to do with the fish in hand. It doesn't say which of several tickets is the right one.
 pub fn advice(round: Round) -> Text {
   kind = round.in_hand() else return ""
-  match round.fitting_heights().size {
-    0 => "No free {kind.label} ticket is in reach, so avoid a clash."
-    1 => "Hold until the {kind.label} ticket lights up, then let go."
+  match round.fitting_heights() {
+    [] => "No free {kind.label} ticket is in reach, so avoid a clash."
+    [height] if height == round.market.heights[0] => "A quick tap is enough for this {kind.label}."
+    [_] => "Hold until the {kind.label} ticket lights up, then let go."
     else => "This {kind.label} has a choice of tickets. See what's next."
   }
 }
