@@ -6,7 +6,10 @@ import ./picker { Picker }
 import ./receipt { Receipt }
 import ./scene { Scene }
 import ./scoreboard { Commentary, Scoreboard }
+import ./speaker { Speaker, WebSpeaker }
 import ./toolbar { Toolbar }
+
+with Speaker = WebSpeaker {}
 
 view Page() {
   <main class="dark" on.keydown={controls.key_down(event)} on.keyup={controls.key_up(event)}>

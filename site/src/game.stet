@@ -52,23 +52,29 @@ pub fn start(place: Stall) {
   @stall = place
   @play = Play(place.market, @pace)
   @has_set_record = false
-
-  // Otherwise Space would press the button that led here, and start over again.
-  Window.focus("throw")
+  focus_big_button()
   Window.scroll("html", 0, 0)
 }
 
 // A round is played at one pace throughout, so changing it starts over.
 pub fn set_pace(new_pace: Pace) {
-  if new_pace == @pace { return }
-  @pace = new_pace
-  start(@stall)
+  if new_pace == @pace {
+    focus_big_button()
+  } else {
+    @pace = new_pace
+    start(@stall)
+  }
 }
 
 pub fn watch_solution() {
   @mode = :watching
   @play = Play(@stall.market, :patient)
-  Window.focus("your-turn")
+  focus_big_button()
+}
+
+// Other buttons hand the focus back, or Space would press them again when it was meant to throw.
+pub fn focus_big_button() {
+  Window.focus(if @is_playing { "throw" } else { "your-turn" })
 }
 
 pub fn press() {

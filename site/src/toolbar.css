@@ -1,13 +1,22 @@
-header { display: flex; flex-wrap: wrap; align-items: center; gap: 6px 18px; }
-h1 { margin: 0; font-size: 1.6rem; color: var(--salmon); }
-.actions { display: flex; margin-left: auto; }
+header { display: flex; align-items: center; }
+h1 { margin: 0 18px 0 0; font-size: 1.6rem; white-space: nowrap; color: var(--salmon); }
 
-@media (max-width: 1100px) {
+.segmented { background: var(--panel); }
+.segmented button { color: var(--faint); }
+.segmented [aria-pressed="true"] { color: var(--ink); background: var(--paper); }
+
+.actions, .extras { display: flex; }
+.actions { margin-left: auto; }
+.ghost { padding-inline: 9px; background: none; }
+.ghost:hover { background: var(--panel); }
+
+@media (max-width: 1000px) {
   .actions span { position: absolute; clip-path: inset(50%); }
 }
 
 @media (max-width: 720px) {
-  header { column-gap: 0; }
-  h1 { width: 100%; padding-left: 4px; font-size: 1.25rem; }
-  button { padding-inline: 7px; font-size: 0.8rem; }
+  header { display: grid; grid-template-columns: auto 1fr; justify-items: start; }
+  h1 { margin: 0 0 0 4px; font-size: 1.25rem; }
+  .extras { grid-area: 1 / 2; margin-left: auto; }
+  .segmented button { padding-inline: 8px; font-size: 0.8rem; }
 }

@@ -1,43 +1,61 @@
 import icons { Icon }
+import widgets/tooltips
 import ./game
 import ./pace { Pace }
+import ./sound
 
 pub view Toolbar() {
+  live can_pause = game.play.is_rolling and game.round.in_hand() is not none
+
   <header>
     <h1>"Salmon in the Air"</h1>
-    <div class="segmented" role="group" aria-label="Pace">
-      for pace in Pace.all {
-        <button aria-pressed={pace == game.pace} on.click={game.set_pace(pace)}>
-          {pace.label}
-        </button>
-      }
-    </div>
+    <PaceSwitch/>
     <div class="actions">
       if game.pace == :rush {
-        <button
-          class="ghost"
-          disabled={not game.play.is_rolling or game.round.in_hand() is none}
-          on.click={
-            game.pause()
-            Window.focus("throw")
-          }
-        >
+        <Tool label="Pause" disabled={not @can_pause} on.click={pause()}>
           <Icon name={icons.pause}/>
-          <span>"Pause"</span>
-        </button>
+        </Tool>
       }
-      <button class="ghost" on.click={game.start(game.stall)}>
+      <Tool label="Start over" on.click={game.start(game.stall)}>
         <Icon name={icons.rotate_ccw}/>
-        <span>"Start over"</span>
-      </button>
-      <button class="ghost" on.click={game.watch_solution()}>
-        <Icon name={icons.eye}/>
-        <span>"Show me"</span>
-      </button>
-      <button class="ghost" on.click={Window.scroll_to("markets")}>
-        <Icon name={icons.store}/>
-        <span>"Markets"</span>
+      </Tool>
+      <Tool label="Show me" on.click={game.watch_solution()}><Icon name={icons.eye}/></Tool>
+      <Tool label="Markets" on.click={Window.scroll_to("markets")}><Icon name={icons.store}/></Tool>
+    </div>
+    <div class="extras">
+      <button
+        class="ghost icon"
+        aria-label="Sound"
+        data-tip="Sound"
+        aria-pressed={sound.is_on}
+        on.click={toggle_sound()}
+      >
+        <Icon name={if sound.is_on { icons.volume_2 } else { icons.volume_x }}/>
       </button>
     </div>
+    <tooltips.Tooltips/>
   </header>
+}
+
+view PaceSwitch() {
+  <div class="segmented" role="group" aria-label="Pace">
+    for pace in Pace.all {
+      <button aria-pressed={pace == game.pace} on.click={game.set_pace(pace)}>{pace.label}</button>
+    }
+  </div>
+}
+
+// A narrow window shows only the icon.
+view Tool(label: Str, children: view(), ...button) {
+  <button class="ghost" ...>children()<span>{label}</span></button>
+}
+
+fn pause() {
+  game.pause()
+  game.focus_big_button()
+}
+
+fn toggle_sound() {
+  sound.toggle()
+  game.focus_big_button()
 }

@@ -26,7 +26,8 @@ test "only a different pace starts the round over" {
   tab = open_game()
   throw_all(tab, [4])
   tab.click("Take your time")
-  expect thrown(tab) == "4"
+  throw_all(tab, [1])
+  expect thrown(tab) == "4 1"
   tab.click("Rush hour")
   expect thrown(tab) == ""
 }
