@@ -36,7 +36,7 @@ main {
   outline: none;
 }
 
-h2 { margin: 0; font-family: var(--font-heading); }
+h2 { margin: 0; font-size: 1.3rem; font-family: var(--font-heading); }
 
 .stall { overflow: hidden; border-radius: 16px; }
 .stage { position: relative; }

@@ -51,7 +51,7 @@ pub view Fishmonger() {
     </g>
     if game.round.in_hand() is some(kind) {
       <g class="picked-up" key={game.round.throws.size}>
-        <g transform="translate({throw_x} {hand_y}) rotate(-16) scale(0.85)"><Fish kind={kind}/></g>
+        <g transform="translate({throw_x} {hand_y}) rotate(-16) scale(0.78)"><Fish kind={kind}/></g>
       </g>
     }
   </g>

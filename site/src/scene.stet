@@ -77,7 +77,7 @@ view FlyingFish(kind: Salmon, thrown_on: Int, height: Int) {
 
   <path class="trail {kind.name}" d={flight.path(height)}/>
   <g class="flying" transform={@pose.position()}>
-    <g transform="rotate({@pose.degrees.to_fixed(1)}) scale(0.85)">
+    <g transform="rotate({@pose.degrees.to_fixed(1)}) scale(0.78)">
       <g class="wriggle"><Fish kind={kind}/></g>
     </g>
     <g class="countdown" transform="translate(0 24)">

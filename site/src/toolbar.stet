@@ -1,6 +1,7 @@
 import icons { Icon }
 import widgets/tooltips
 import ./game
+import ./help { Help }
 import ./pace { Pace }
 import ./sound
 
@@ -32,6 +33,7 @@ pub view Toolbar() {
       >
         <Icon name={if sound.is_on { icons.volume_2 } else { icons.volume_x }}/>
       </button>
+      <HelpButton/>
     </div>
     <tooltips.Tooltips/>
   </header>
@@ -43,6 +45,25 @@ view PaceSwitch() {
       <button aria-pressed={pace == game.pace} on.click={game.set_pace(pace)}>{pace.label}</button>
     }
   </div>
+}
+
+view HelpButton() {
+  var is_open = false
+
+  fn open() {
+    game.pause()
+    @is_open = true
+  }
+
+  fn close() {
+    @is_open = false
+    game.focus_big_button()
+  }
+
+  <button class="ghost icon" aria-label="How to play" data-tip="How to play" on.click={open()}>
+    <Icon name={icons.circle_question_mark}/>
+  </button>
+  if @is_open { <Help on.close={close()}/> }
 }
 
 // A narrow window shows only the icon.

@@ -75,3 +75,15 @@ test "leaving the tab pauses a rush, and gives up the hold" {
   wait(10s)
   expect thrown(tab) == "4" and tab.count(css(".aimed")) == 0
 }
+
+test "opening the help pauses a rush, and closing it gives Space back to the game" {
+  tab = open_rush()
+  aim_and_release(tab, 4)
+  tab.click("How to play")
+  wait(10s)
+  expect tab.texts(css(".kinds li")) == ["King", "Sockeye", "Coho", "Pink", "Masu"]
+  tab.press("space")
+  expect tab.count(css(".kinds li")) == 0 and thrown(tab) == "4"
+  aim_and_release(tab, 1)
+  expect thrown(tab) == "4 1"
+}
