@@ -28,7 +28,7 @@ main {
   grid-template-columns: minmax(0, 1fr);
   gap: 12px;
   /* A short window gets a narrower page, so that the scene and the controls fit in it together. */
-  max-width: clamp(940px, 300vh - 1260px, 1320px);
+  max-width: clamp(1060px, 300vh - 1260px, 1320px);
   margin: 0 auto;
   padding: 10px 20px 48px;
   color: var(--paper);
@@ -45,6 +45,12 @@ h2 { margin: 0; font-size: 1.3rem; font-family: var(--font-heading); }
 @media (max-width: 720px) {
   main { padding-inline: 6px; }
   .panel { padding-inline: 8px; }
+}
+
+/* On a phone that's on its side, the controls go beside the scene. */
+@media (max-height: 500px) and (orientation: landscape) {
+  .stall { display: grid; grid-template-columns: 1fr 1fr; background: var(--panel); }
+  .stage { display: grid; grid-row: span 2; }
 }
 
 @media (prefers-reduced-motion: reduce) {

@@ -1,6 +1,6 @@
 // The button, the keys and the rail.
 import test_tabs { BrowserTab, css, wait }
-import ./player { in_hand, open_game, throw_all, throw_button }
+import ./player { choose_market, in_hand, open_game, throw_all, throw_button }
 
 with test_tabs
 
@@ -112,4 +112,22 @@ test "once the ice is empty, the button does nothing" {
   throw_all(tab, [4, 1, 1, 3, 1, 2])
   tab.key_down("space")
   expect tab.is_visible("The ice is empty") and tab.count(css(".aimed")) == 0
+}
+
+test "on any screen, nothing spills out and the scene and the button show together" {
+  for (width, height) in [(360, 680), (844, 390), (768, 1024), (1024, 768), (1366, 650)] {
+    tab = open_game()
+    tab.resize(width, height)
+    tab.click("Rush hour")
+    choose_market(tab, "The Salmon Run")
+    button = tab.bounding_box(throw_button)
+    expect tab.bounding_box(css(".scene")).y >= 0.0 and button.y + button.height <= F64(height)
+    expect not tab.overflows_horizontally(css("html, header, .ticket .slip, #markets button"))
+    tab.close()
+  }
+}
+
+test "random clicks and keys don't break the page" {
+  set_time_limit(120s)
+  open_game().run_random_steps(40)
 }

@@ -31,7 +31,8 @@
 .ice { fill: #dff2f7; }
 .facets { fill: none; stroke: #b3d9e6; stroke-width: 3; stroke-linejoin: round; }
 
-/* A phone shows only the middle of the scene, which would cut the sign in two. */
-@media (max-width: 720px) {
-  .sign, .sign-text { display: none; }
+/* A small screen shows only the middle of the scene, which would cut the sign in two and put the
+   lights behind the scores. */
+@media (max-width: 960px), (max-height: 500px) {
+  .sign, .sign-text, .wire, .glow, .bulb { display: none; }
 }

@@ -36,7 +36,7 @@
   background: #dff2f7;
 }
 
-.waiting li { margin: 0; }
+.waiting li { max-width: 3.2rem; margin: 0; }
 
 .throw {
   position: relative;
@@ -68,9 +68,9 @@
 
 @media (hover: none) { .throw kbd { display: none; } }
 
-@media (max-width: 960px) {
+@media (max-width: 960px), (max-height: 500px) {
   .controls { grid-template-columns: 2fr 3fr; gap: 12px; padding: 14px 8px 10px; }
   .hand, .throw { grid-row: 2; }
   .controls > :global(.rail) { grid-column: 1 / -1; }
-  .held { grid-template-columns: 6rem; justify-items: center; padding: 4px; }
+  .held { height: 5.2rem; grid-template-columns: 6rem; justify-items: center; padding: 4px; }
 }

@@ -13,10 +13,10 @@ ul {
 li { display: grid; margin: 0; }
 
 button {
-  --arcs-height: 100%;
+  --arcs-height: 3.6rem;
   --streak-stroke: 2;
   display: grid;
-  grid-template: auto 1fr 3.6rem auto / minmax(0, 1fr);
+  grid-template: auto 1fr minmax(3.6rem, auto) auto / minmax(0, 1fr);
   gap: 2px;
   padding: 14px 18px;
   border-radius: 12px;
@@ -30,7 +30,8 @@ button:hover { background: #1c4357; }
 button[aria-current="true"] { box-shadow: inset 0 0 0 2px var(--salmon); }
 
 b { font: 700 1.15rem var(--font-heading); }
-small { margin-bottom: 6px; color: var(--faint); }
+small { align-self: start; margin-bottom: 6px; color: var(--faint); }
+small span { white-space: nowrap; }
 .blurb { align-self: center; font-size: 0.88rem; line-height: 1.3; }
 .record { display: flex; align-items: center; gap: 5px; margin-top: 6px; font-size: 0.85rem; color: var(--faint); }
 .record.perfect { font-weight: 700; color: var(--gold); }

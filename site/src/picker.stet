@@ -22,7 +22,7 @@ view Card(stall: Stall) {
 
   <button class="plain" aria-current={stall.id == game.stall.id} on.click={game.start(stall)}>
     <b>{stall.name}</b>
-    <small>"{@orders} orders · heights {@heights}"</small>
+    <small>"{@orders} orders · " <span>"heights {@heights}"</span></small>
     if @best is some(best) {
       <Arcs round={best}/>
     } else {

@@ -16,15 +16,17 @@
   width: calc(100% / 7);
   margin: 0;
   padding: 0 4px;
+  container-type: inline-size;
   transition: translate 0.22s ease-out;
 }
 
 .slip {
   display: grid;
+  grid-template-columns: minmax(0, 1fr);
   align-content: center;
   justify-items: center;
   height: 100%;
-  padding: 0 8% 6px;
+  padding: 0 5% 6px;
   line-height: 1.25;
   color: var(--ink);
   background: var(--paper);
@@ -32,7 +34,7 @@
 }
 
 .slip small { color: #6b5d4a; font-size: 0.7rem; white-space: nowrap; }
-.slip b { font-size: 0.9rem; }
+.slip b { font-size: min(0.9rem, 20cqw); }
 .slip :global(svg) { max-width: 5.2rem; }
 .slip.blank { background: #ffffff0f; }
 
@@ -79,13 +81,12 @@
 .fill { position: absolute; inset: 0 auto 0 0; background: #ffd45c44; }
 .aimed .fill { background: var(--gold); }
 
-@media (max-width: 720px) {
+@media (max-width: 720px), (max-height: 500px) {
   .tickets { height: 4.7rem; }
   .ticket { padding: 0 1.5px; }
   .notch { margin: 0 1.5px; }
   .slip { padding-inline: 2px; }
   .slip small { font-size: 0.6rem; }
-  .slip b { font-size: 0.64rem; letter-spacing: -0.03em; }
   .stamp { padding: 3px; }
   .stamp span { position: absolute; clip-path: inset(50%); }
 }

@@ -24,8 +24,8 @@ button { flex: 1; padding-inline: 6px; }
 
 @keyframes print { from { translate: 0 -100%; } }
 
-@media (max-width: 720px) {
-  section { padding-block: 10px 20px; font-size: 0.9rem; }
+@media (max-width: 720px), (max-height: 500px) {
+  section { left: 0; width: 100%; margin: 0; padding: 10px 14% 20px; font-size: 0.9rem; }
   h2 { font-size: 1.4rem; }
   dl { gap: 1px; margin: 4px 0 10px; padding: 6px 0; }
 }

@@ -7,7 +7,7 @@
   text-shadow: 0 1px 3px #06131c99;
 }
 
-hgroup { max-width: 17rem; }
+hgroup { max-width: 16rem; }
 h2 { margin: 0; font-size: 1.5rem; }
 hgroup p { margin: 2px 0 0; font-size: 0.88rem; line-height: 1.3; color: #dcebf2; }
 
@@ -27,7 +27,7 @@ dd small { font-size: 1rem; color: #dcebf2; }
 
 .commentary span { color: var(--faint); }
 
-@media (max-width: 720px) {
+@media (max-width: 720px), (max-height: 500px) {
   .scoreboard { inset: 8px 10px auto; }
   h2 { max-width: 7rem; font-size: 1rem; line-height: 1.15; }
   hgroup p { display: none; }
@@ -35,5 +35,7 @@ dd small { font-size: 1rem; color: #dcebf2; }
   dt { font-size: 0.55rem; letter-spacing: 0.02em; }
   dd { font-size: 1.2rem; }
   dd small { font-size: 0.7rem; }
-  .commentary { display: grid; align-content: center; min-height: 3.1rem; padding: 4px; font-size: 0.82rem; }
+
+  /* Its height is fixed, so that a long sentence can't move the button from under a finger. */
+  .commentary { display: grid; align-content: center; height: 3rem; padding: 4px 4px 0; font-size: 0.8rem; line-height: 1.2; }
 }

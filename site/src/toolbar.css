@@ -11,7 +11,7 @@ h1 { margin: 0 18px 0 0; font-size: 1.6rem; white-space: nowrap; color: var(--sa
 .ghost:hover { background: var(--panel); }
 
 @media (max-width: 1000px) {
-  .actions span { position: absolute; clip-path: inset(50%); }
+  .actions span { position: absolute; width: 1px; overflow: hidden; clip-path: inset(50%); }
 }
 
 @media (max-width: 720px) {
