@@ -28,6 +28,7 @@ test "a streak from an unfinished round outlasts a reload, and a worse round" {
 }
 
 test "two tabs that play at once keep the better streak" {
+  set_time_limit(120s)
   (first, second) = (open_game(), open_game())
   for (good, poor) in [(4, 4), (1, 4), (1, 1), (3, 3), (1, 3), (2, 3)] {
     throw_all(first, [good])

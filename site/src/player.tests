@@ -6,6 +6,7 @@ pub const throw_button = "Hold to throw"
 // Opens the page, ready for the first throw at First Light.
 pub fn open_game() -> BrowserTab {
   tab = open_tab("/")
+  tab.set_frame_rate(30)
   tab.click("Your turn")
   tab
 }

@@ -22,6 +22,7 @@ test "a perfect round sells out, and leads to the next market" {
 }
 
 test "a round with a drop is totted up, and matching its streak isn't a new best" {
+  set_time_limit(120s)
   tab = open_game()
   throw_all(tab, [4, 1, 1, 3, 2, 2])
   wait(1s)

@@ -126,10 +126,16 @@ spec fn Round.has_match(self, beat: Int) -> Bool {
 }
 
 // The round ends when every fish has come down and every ticket has been called.
-pub fn Round.is_over(self) -> Bool { @next_fish() is none and @beat >= @last_beat() }
+pub fn Round.is_over(self) -> Bool {
+  spec have_all_landed = every fish, height in @throws { fish + height <= @beat }
+  spec are_all_called = @beat >= @market.opening + @market.tickets.size - 1
+  claim result == (@throws.size == @market.ice.size and have_all_landed and are_all_called)
+
+  @next_fish() is none and @beat >= @last_beat()
+}
 
 // The last beat on which anything happens, going by the throws so far.
-pub fn Round.last_beat(self) -> Int {
+fn Round.last_beat(self) -> Int {
   var last = @market.closing()
   for fish, height in @throws { last = max(last, fish + height) }
   last
@@ -137,6 +143,16 @@ pub fn Round.last_beat(self) -> Int {
 
 // Whether each ticket that has been called so far was a sale.
 pub fn Round.sales(self) -> List<Bool> {
+  claim result.size <= @market.tickets.size
+  claim every ticket in 0..@market.tickets.size {
+    beat = @market.opening + ticket
+    if beat > @beat {
+      ticket >= result.size
+    } else {
+      result.get(ticket) == (@outcome(beat) is :sale(_))
+    }
+  }
+
   called = (@beat - @market.opening + 1).clamp(0, @market.tickets.size)
   List.filled_by(called, ticket => @outcome(@market.opening + ticket) is :sale(_))
 }
