@@ -17,6 +17,12 @@ test "the rail shows the tickets by how many beats away they are" {
   ]
 }
 
+test "a ticket hangs over the height that reaches it" {
+  tab = open_game()
+  ticket = tab.bounding_box(css(".slip", showing: "Sockeye"))
+  expect (ticket.x - tab.bounding_box(css(".notch", text: "4")).x).abs() < 1.0
+}
+
 test "a longer hold aims at a later ticket, and stops at the highest throw" {
   tab = open_game()
   tab.key_down("space")

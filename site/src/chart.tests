@@ -36,3 +36,10 @@ test "the chart marks the longest streak apart from other sales and from misses"
   expect [".in_streak", ".sold", ".wasted"].map(fate => tab.count(within(fate))) == [3, 2, 1]
   expect tab.name_of(within(".arcs")) == "Throws of 4 1 1 3 4 2, with a streak of 3"
 }
+
+test "the streak's band starts where the streak does" {
+  tab = open_game()
+  throw_all(tab, [4, 4, 1, 3])
+  expect tab.attribute(within(".streak"), "x") == "30"
+  expect tab.attribute(within(".streak"), "width") == "20"
+}

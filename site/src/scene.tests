@@ -53,3 +53,9 @@ test "both fish of a clash fall to the floor, and wake the cat" {
   expect tab.count(css(".fallen .sockeye")) == 1 and tab.count(css(".fallen .king")) == 1
   expect tab.count(css(".parcel")) == 0 and tab.count(css(".cat .awake")) == 1
 }
+
+test "each customer holds their own ticket" {
+  tab = open_game()
+  kinds = ["king", "masu", "sockeye", "pink", "coho"]
+  expect kinds.map(kind => tab.count(css(".customer .{kind}"))) == [2, 1, 1, 1, 0]
+}

@@ -54,6 +54,15 @@ test "a rush waits for the first throw, and for none after that" {
   expect thrown(tab) == "3 1 1" and tab.count(css(".fuse")) == 1
 }
 
+test "the fuse burns down to the beat" {
+  tab = open_rush()
+  aim_and_release(tab, 1)
+
+  // This is two thirds of a 1950 ms beat.
+  wait(1300ms)
+  expect tab.attribute(css(".fuse span"), "style") == "width: 33%;"
+}
+
 test "Pause stops a rush on the next beat, and Space goes on with it" {
   tab = open_rush()
   aim_and_release(tab, 4)
