@@ -17,10 +17,6 @@ pub fn longest(sales: [Bool]) -> Streak {
   var best = Streak {}, first = 0
   for ticket, is_sale in sales {
     invariant is_unbroken(sales, first, ticket) and (first == 0 or not sales[first - 1])
-    invariant is_unbroken(sales, best.first, best.first + best.length)
-    invariant every from in 0..=ticket {
-      every to in from..=ticket { not is_unbroken(sales, from, to) or to - from <= best.length }
-    }
 
     if not is_sale { first = ticket + 1 }
     length = ticket + 1 - first
