@@ -1,4 +1,4 @@
-import test_tabs { BrowserTab, css, wait }
+import test_tabs { BrowserTab, css, role, wait }
 import ./player { open_game, scores, throw_all }
 
 with test_tabs
@@ -47,16 +47,40 @@ test "a shorter streak doesn't replace a record that this tab hasn't heard of" {
   expect headline(tab) == ["All 6 in a row"]
 }
 
-test "the game goes on if what's saved is damaged" {
+const harbor_record = `"harbor-steps/patient":{"throws":[4,4,1],"beat":3}`
+const one_sale = `"first-light/patient":{"throws":[4,1],"beat":2}`
+
+fn saved_text(records: [Str]) -> Text { `{"by_key":{` + records.join(",") + "}}" }
+fn card_records(tab: BrowserTab) -> List<Text> { tab.texts(css("#markets .record"))[..3] }
+
+test "a damaged record doesn't take the others with it" {
+  tab = open_game()
+  damaged = saved_text([harbor_record, `"odd-lots/patient":{"throws":[9],"beat":1}`])
+  tab.store(:local, "records", damaged)
+  expect card_records(tab) == ["No streak yet", "Best streak 1", "No streak yet"]
+
+  throw_all(tab, [4, 1])
+  expect tab.stored(:local, "records") == saved_text([harbor_record, one_sale])
+  expect tab.stored(:local, "records.replaced") == damaged
+  tab.reload()
+  expect card_records(tab) == ["Best streak 1", "Best streak 1", "No streak yet"]
+}
+
+test "the game goes on if what's saved is damaged, and sets that text aside" {
   tab = open_game()
   tab.store(:local, "records", "not a record")
   throw_all(tab, [4, 1])
   expect scores(tab) == ["1/6", "1", "1"]
+  expect tab.stored(:local, "records") == saved_text([one_sale])
+  expect tab.stored(:local, "records.unread") == "not a record"
 }
 
-test "the game goes on if nothing can be saved" {
+test "the game goes on if nothing can be saved, and says so, and keeps the older records" {
   tab = open_game()
+  tab.store(:local, "records", saved_text([harbor_record]))
   tab.set_storage_full(true)
   throw_all(tab, [4, 1, 1])
-  expect scores(tab)[..2] == ["2/6", "2"]
+  expect scores(tab) == ["2/6", "2", "2"]
+  expect tab.has_text(role(:alert), "couldn't be saved")
+  expect tab.stored(:local, "records") == saved_text([harbor_record])
 }

@@ -24,7 +24,7 @@ pub live round = @play.round
 pub live aim = @play.aim()
 pub live is_playing = @mode == :playing
 
-live saved = storage.slot("records", Records {})
+live saved = storage.slot("records", Records {}, from_text: records.from_text)
 
 // The round that holds the record for a stall, at the current pace.
 pub fn best_at(place: Stall) -> Round? {

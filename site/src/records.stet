@@ -9,7 +9,29 @@ pub data Record { throws: List<Height>, beat: Int }
 Record is Json
 
 pub data Records { by_key: Map<Text, Record> = Map() }
-Records is Json
+Records is Json { is_saved = true }
+
+// If the text can't be read as a whole, its records are read one at a time, so that a damaged one
+// doesn't take the others with it.
+pub fn from_text(text: Str) -> Records? {
+  if json.try_decode<Records>(text) is some(whole) { return whole }
+  undamaged_records(text) catch json.Error(_) { none }
+}
+
+fn undamaged_records(text: Str) -> Records {
+  saved = json.parse_with(text, json.Options { allow_duplicates: true, keep_deeper_raw: true })
+  var records = Records {}
+  for member in saved.at("by_key").entries() {
+    record = json.try_decode<Record>(member.value.json()) else continue
+    records.by_key[member.name] = record
+  }
+
+  records
+}
+
+pub proof fn what_is_saved_reads_back(records: Records) {
+  claim from_text(json.encode(records)) == records
+}
 
 // Each pace has its own records.
 pub fn key(stall_id: Str, pace: Pace) -> Text { "{stall_id}/{pace.name}" }

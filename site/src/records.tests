@@ -28,3 +28,37 @@ test "a record that couldn't have been played is ignored" {
 test "no saved record is longer than its market" (records: Records) {
   for key, _ in records.by_key { expect records.length(key, small_market()) <= 5 }
 }
+
+test "what's saved reads back the same" (records: Records) {
+  expect from_text(json.encode(records)) == records
+}
+
+// What would be saved again, after reading these members.
+fn kept(members: Str) -> Text? { json.encode(try from_text(`{"by_key":{` + members + "}}")) }
+
+test "a damaged record is left out, and those on either side of it are kept" {
+  damaged = each(
+    `{"throws":[9],"beat":1}`,
+    `{"throws":[0],"beat":1}`,
+    `{"throws":[1.5],"beat":1}`,
+    `{"throws":"4 1","beat":2}`,
+    `{"throws":[4,1]}`,
+    `{"throws":[4,1],"beat":2,"beat":3}`,
+    `{"throws":[4,1],"beat":99999999999999999999}`,
+    `"lost"`,
+    "null",
+    "[".repeat(500) + "]".repeat(500),
+  )
+  expect kept(`"a":{"throws":[4,1],"beat":2},"b":` + damaged + `,"c":{"throws":[],"beat":0}`)
+    == `{"by_key":{"a":{"throws":[4,1],"beat":2},"c":{"throws":[],"beat":0}}}`
+}
+
+test "a key that's there twice doesn't spoil the others" {
+  twice = `"b":{"throws":[1],"beat":1},"b":{"throws":[2],"beat":1}`
+  expect kept(`"a":{"throws":[4,1],"beat":2},` + twice)
+    == `{"by_key":{"a":{"throws":[4,1],"beat":2},"b":{"throws":[2],"beat":1}}}`
+}
+
+test "text that isn't a set of records is unreadable, and not taken for an empty one" {
+  expect from_text(each("", "not a record", "[]", `{"by_key":7}`, `{"by_key":{"a":{"thr`)) is none
+}
