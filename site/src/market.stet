@@ -51,6 +51,11 @@ const trades_per_fish = 40
 // The ice starts in the tickets' order, where one height serves everybody. It's then shuffled by
 // trades, each of which keeps the solution good.
 pub fn Market.new(recipe: Recipe) -> Market {
+  claim result.heights == recipe.heights and result.opening == recipe.opening
+  claim result.tickets.size == recipe.orders
+  claim every ticket in result.tickets { Int(ticket) < recipe.kinds }
+  claim is_permutation(result.ice, result.tickets)
+
   var rng = random.new(recipe.seed)
   var tickets = List.filled_by(recipe.orders, order => Salmon.all[order % recipe.kinds])
   rng.shuffle(edit tickets)
@@ -97,4 +102,8 @@ pub fn Market.ticket_on(self, beat: Int) -> Salmon? {
 // The beat on which the last ticket is called.
 pub fn Market.closing(self) -> Int { @opening + @tickets.size - 1 }
 
-pub fn Market.highest(self) -> Height { @heights[@heights.size - 1] }
+pub fn Market.highest(self) -> Height {
+  claim @heights.has(result) and every height in @heights { height <= result }
+
+  @heights[@heights.size - 1]
+}

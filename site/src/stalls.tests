@@ -46,6 +46,30 @@ test "each stall keeps its ice and its tickets" {
   ]
 }
 
+fn terms(stall: Stall) -> Text {
+  heights = stall.market.heights.map(height => "{height}").join("")
+  "{stall.id}: heights {heights}, opening {stall.market.opening}"
+}
+
+// A record would be lost if its id changed, and misread if its heights or its opening did.
+test "each stall keeps its id, its heights and its opening" {
+  expect all(today).map(terms) == [
+    "first-light: heights 1234, opening 2",
+    "harbor-steps: heights 12345, opening 3",
+    "odd-lots: heights 135, opening 3",
+    "high-rafters: heights 1234567, opening 4",
+    "cannery-row: heights 2346, opening 4",
+    "ferry-dock: heights 12467, opening 4",
+    "salmon-run: heights 13457, opening 4",
+    "day-2027-03-01: heights 12456, opening 4",
+  ]
+  expect [2, 3, 4].map(day => terms(catch_of_the_day(Date { year: 2027, month: 3, day }))) == [
+    "day-2027-03-02: heights 1234567, opening 4",
+    "day-2027-03-03: heights 23456, opening 4",
+    "day-2027-03-04: heights 13457, opening 4",
+  ]
+}
+
 test "the blurbs tell the truth" {
   expect ways_to_win(first_light.market) == 1 and is_won_by_nearest_ticket(first_light.market)
   expect is_won_by_nearest_ticket(harbor_steps.market)
