@@ -76,10 +76,20 @@ pub fn Round.arrivals(self, beat: Int) -> List<Int> {
 }
 
 // The fish that have been thrown and haven't come down.
-pub fn Round.airborne(self) -> List<Int> { @thrown().filter(fish => fish + @throws[fish] > @beat) }
+pub fn Round.airborne(self) -> List<Int> {
+  claim @lists_thrown_fish(result)
+  claim every fish, height in @throws { result.has(fish) == (fish + height > @beat) }
+
+  @thrown().filter(fish => fish + @throws[fish] > @beat)
+}
 
 // The fish that have come down without being sold.
 pub fn Round.wasted(self) -> List<Int> {
+  claim @lists_thrown_fish(result)
+  claim every fish, height in @throws {
+    result.has(fish) == (fish + height <= @beat and not @is_served(fish + height - @market.opening))
+  }
+
   @thrown().filter(fish => {
     landing = fish + @throws[fish]
     landing <= @beat and @outcome(landing) is not :sale(_)
@@ -87,6 +97,12 @@ pub fn Round.wasted(self) -> List<Int> {
 }
 
 fn Round.thrown(self) -> List<Int> { List.filled_by(@throws.size, fish => fish) }
+
+// Whether these are all fish that have been thrown, in order, and with none there twice.
+spec fn Round.lists_thrown_fish(self, list: [Int]) -> Bool {
+  (every fish in list { 0 <= fish < @throws.size })
+    and every i in 1..list.size { list[i - 1] < list[i] }
+}
 
 // For a beat that's still to come, this is what will happen unless another fish is thrown to it.
 pub fn Round.outcome(self, beat: Int) -> Outcome {
@@ -125,6 +141,18 @@ spec fn Round.has_match(self, beat: Int) -> Bool {
   }
 }
 
+// Whether this ticket's beat has struck, and brought it the right fish and no other. The scores'
+// claims all go by this.
+pub spec fn Round.is_served(self, ticket: Int) -> Bool {
+  beat = @market.opening + ticket
+  beat <= @beat and @has_match(beat) and not @has_clash(beat)
+}
+
+// Whether these tickets, up to but not including `to`, were served one after another.
+pub spec fn Round.is_run(self, from: Int, to: Int) -> Bool {
+  0 <= from <= to <= @market.tickets.size and every ticket in from..to { @is_served(ticket) }
+}
+
 // The round ends when every fish has come down and every ticket has been called.
 pub fn Round.is_over(self) -> Bool {
   spec have_all_landed = every fish, height in @throws { fish + height <= @beat }
@@ -157,13 +185,50 @@ pub fn Round.sales(self) -> List<Bool> {
   List.filled_by(called, ticket => @outcome(@market.opening + ticket) is :sale(_))
 }
 
-pub fn Round.sold(self) -> Int { @sales().count(is_sale => is_sale) }
+pub fn Round.sold(self) -> Int {
+  claim result == range_list(0, @market.tickets.size).count(ticket => @is_served(ticket))
 
-pub fn Round.is_sold_out(self) -> Bool { @sold() == @market.tickets.size }
+  sales = @sales()
+  proof sales_count_the_served(self, sales, @market.tickets.size)
+  sales.count(is_sale => is_sale)
+}
 
-pub fn Round.best_streak(self) -> Streak { streak.longest(@sales()) }
+proof fn sales_count_the_served(round: Round, sales: [Bool], tickets: Int) {
+  require tickets >= 0
+  require every ticket in 0..tickets { round.is_served(ticket) == (sales.get(ticket) == true) }
+  claim sales[..min(tickets, sales.size)].count(is_sale => is_sale)
+    == range_list(0, tickets).count(ticket => round.is_served(ticket))
 
-pub fn Round.current_streak(self) -> Int { streak.current(@sales()) }
+  if tickets > 0 { sales_count_the_served(round, sales, tickets - 1) }
+}
+
+pub fn Round.is_sold_out(self) -> Bool {
+  claim result == @is_run(0, @market.tickets.size)
+
+  @sold() == @market.tickets.size
+}
+
+// Of two streaks that tie, this gives the earlier.
+pub fn Round.best_streak(self) -> Streak {
+  claim @is_run(result.first, result.first + result.length)
+  claim every from in 0..=@market.tickets.size {
+    every to in from..=@market.tickets.size {
+      if @is_run(from, to) {
+        to - from < result.length or (to - from == result.length and from >= result.first)
+      }
+    }
+  }
+
+  streak.longest(@sales())
+}
+
+// The run of sales that ends with the latest ticket to be called.
+pub fn Round.current_streak(self) -> Int {
+  spec called = min(max(@beat + 1 - @market.opening, 0), @market.tickets.size)
+  claim @is_run(called - result, called) and not @is_served(called - result - 1)
+
+  streak.current(@sales())
+}
 
 // The heights that would bring the fish in hand to a ticket of its kind, with no other fish.
 pub fn Round.fitting_heights(self) -> List<Height> {

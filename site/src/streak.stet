@@ -14,6 +14,8 @@ pub fn longest(sales: [Bool]) -> Streak {
     }
   }
 
+  claim every from in 0..result.first { not is_unbroken(sales, from, from + result.length) }
+
   var best = Streak {}, first = 0
   for ticket, is_sale in sales {
     invariant is_unbroken(sales, first, ticket) and (first == 0 or not sales[first - 1])
