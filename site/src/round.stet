@@ -4,6 +4,8 @@ import ./market { Height, Market }
 import ./salmon { Salmon }
 import ./streak { Streak }
 
+part proofs/round
+
 pub type Round {
   pub readonly market: Market,
   // The height of each throw so far. Fish number n was thrown on beat n.
@@ -25,10 +27,18 @@ pub type Outcome =
   | empty_handed  // A customer was there, but nothing came down.
   | quiet
 
-pub fn Round.new(market: Market) -> Round { Round { market, throws: [], beat: 0 } }
+pub fn Round.new(market: Market) -> Round {
+  claim identical(result.market, market) and result.throws.is_empty() and result.beat == 0
+
+  Round { market, throws: [], beat: 0 }
+}
 
 // Picks up a round from its throws. It's none if they couldn't have been made at this market.
 pub fn Round.restore(market: Market, throws: [Height], beat: Int) -> Round? {
+  claim if result is some(round) {
+    identical(round.market, market) and round.throws == throws and round.beat == beat
+  }
+
   if beat < 0 or throws.size > market.ice.size { return none }
   if throws.size < min(beat, market.ice.size) or throws.size - 1 > beat { return none }
   if not throws.all(height => market.heights.has(height)) { return none }
@@ -37,13 +47,19 @@ pub fn Round.restore(market: Market, throws: [Height], beat: Int) -> Round? {
 
 // The number of the fish that will be thrown next, if any are left.
 pub fn Round.next_fish(self) -> Int? {
+  claim if @throws.size == @market.ice.size { result is none } else { result == @throws.size }
+
   if @throws.size < @market.ice.size { @throws.size } else { none }
 }
 
 pub fn Round.in_hand(self) -> Salmon? { @market.ice.get(@throws.size) }
 
 // Whether this beat's fish has yet to be thrown.
-pub fn Round.awaits_throw(self) -> Bool { @next_fish() == @beat }
+pub fn Round.awaits_throw(self) -> Bool {
+  claim result == (@beat < @market.ice.size and @throws.size <= @beat)
+
+  @next_fish() == @beat
+}
 
 pub fn Round.throw(edit self, height: Height) {
   require @awaits_throw()
@@ -117,6 +133,16 @@ pub fn Round.outcome(self, beat: Int) -> Outcome {
       and @market.ice[fish] == @market.tickets[beat - @market.opening]
   }
 
+  // A miss is put down to the right cause.
+  spec has_customer = 0 <= beat - @market.opening < @market.tickets.size
+  claim match result {
+    :wrong_fish(fish) => has_customer and @lands(fish, beat)
+    :unwanted(fish) => not has_customer and @lands(fish, beat)
+    :empty_handed => has_customer and @is_free(beat)
+    :quiet => not has_customer and @is_free(beat)
+    :sale(_) | :drop => true
+  }
+
   ticket = @market.ticket_on(beat)
   match @arrivals(beat) {
     [] => if ticket is none { :quiet } else { :empty_handed }
@@ -124,6 +150,15 @@ pub fn Round.outcome(self, beat: Int) -> Outcome {
     [fish] => if ticket == @market.ice[fish] { :sale(fish) } else { :wrong_fish(fish) }
     else => :drop
   }
+}
+
+spec fn Round.lands(self, fish: Int, beat: Int) -> Bool {
+  0 <= fish < @throws.size and fish + @throws[fish] == beat
+}
+
+// Whether no fish comes down on this beat.
+spec fn Round.is_free(self, beat: Int) -> Bool {
+  every fish, height in @throws { fish + height != beat }
 }
 
 // Whether two different fish come down on this beat.
@@ -193,15 +228,6 @@ pub fn Round.sold(self) -> Int {
   sales.count(is_sale => is_sale)
 }
 
-proof fn sales_count_the_served(round: Round, sales: [Bool], tickets: Int) {
-  require tickets >= 0
-  require every ticket in 0..tickets { round.is_served(ticket) == (sales.get(ticket) == true) }
-  claim sales[..min(tickets, sales.size)].count(is_sale => is_sale)
-    == range_list(0, tickets).count(ticket => round.is_served(ticket))
-
-  if tickets > 0 { sales_count_the_served(round, sales, tickets - 1) }
-}
-
 pub fn Round.is_sold_out(self) -> Bool {
   claim result == @is_run(0, @market.tickets.size)
 
@@ -232,6 +258,16 @@ pub fn Round.current_streak(self) -> Int {
 
 // The heights that would bring the fish in hand to a ticket of its kind, with no other fish.
 pub fn Round.fitting_heights(self) -> List<Height> {
+  claim every height: Height {
+    (fish, ticket) = (@throws.size, @throws.size + height - @market.opening)
+    result.has(height)
+      == (@market.heights.has(height)
+        and fish < @market.ice.size
+        and 0 <= ticket < @market.tickets.size
+        and @market.ice[fish] == @market.tickets[ticket]
+        and @is_free(fish + height))
+  }
+
   kind = @in_hand() else return []
   @market.heights.filter(height => {
     beat = @throws.size + height
@@ -246,9 +282,21 @@ pub proof fn solution_sells_every_ticket(round: Round, ticket: Int) {
   claim round.outcome(round.market.opening + ticket) is :sale(_)
 }
 
-// No throw can undo a sale that has been made, or make up for one that was missed.
+// No throw can undo a sale that has been made, or change anything else about a beat that's gone.
 pub proof fn the_past_is_settled(before: Round, after: Round, height: Height, beat: Int) {
   require identical(before.market, after.market) and after.throws == before.throws + [height]
   require before.awaits_throw() and beat <= before.beat
-  claim (after.outcome(beat) is :sale(_)) == (before.outcome(beat) is :sale(_))
+  claim after.outcome(beat) == before.outcome(beat)
+}
+
+// Any round that was really played can be picked up again.
+pub proof fn a_round_can_be_restored(round: Round) {
+  claim Round.restore(round.market, round.throws, round.beat) == round
+}
+
+// No fish is lost or counted twice: each that's been thrown is in the air, sold or on the floor.
+pub proof fn every_fish_is_accounted_for(round: Round) {
+  claim round.airborne().size + round.sold() + round.wasted().size == round.throws.size
+
+  each_sale_has_its_own_fish(round, round.market.tickets.size)
 }
