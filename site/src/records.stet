@@ -33,16 +33,26 @@ pub proof fn what_is_saved_reads_back(records: Records) {
   claim from_text(json.encode(records)) == records
 }
 
-// Each pace has its own records.
 pub fn key(stall_id: Str, pace: Pace) -> Text { "{stall_id}/{pace.name}" }
+
+pub proof fn each_stall_and_pace_has_its_own_key(a: Str, a_pace: Pace, b: Str, b_pace: Pace) {
+  claim (key(a, a_pace) == key(b, b_pace)) == (a == b and a_pace == b_pace)
+}
 
 // A record that doesn't fit the market is ignored.
 pub fn Records.best(self, key: Str, market: Market) -> Round? {
+  claim match @by_key.get(key) {
+    some(record) => result == Round.restore(market, record.throws, record.beat)
+    none => result is none
+  }
+
   record = try @by_key.get(key)
   Round.restore(market, record.throws, record.beat)
 }
 
 pub fn Records.length(self, key: Str, market: Market) -> Int {
+  claim if @best(key, market) is some(round) { round.has_longest_run(result) } else { result == 0 }
+
   @best(key, market)?.best_streak().length else 0
 }
 
@@ -50,7 +60,16 @@ pub fn Records.length(self, key: Str, market: Market) -> Int {
 pub fn Records.offer(edit self, key: Str, round: Round) {
   claim @length(key, round.market)
     == max(old @length(key, round.market), round.best_streak().length)
-  claim every other, record in old @by_key { other == key or @by_key.get(other) == record }
+  claim every other: Text {
+    other == key or @by_key.get(other) == (old @by_key).get(other)
+  }
+
+  // The chart that's kept is this round's. A tie leaves the earlier one, as a worse round does.
+  claim if round.best_streak().length > old @length(key, round.market) {
+    @best(key, round.market) == round
+  } else {
+    identical(self, old self)
+  }
 
   if round.best_streak().length > @length(key, round.market) {
     @by_key[key] = Record { throws: round.throws, beat: round.beat }

@@ -62,3 +62,7 @@ test "a key that's there twice doesn't spoil the others" {
 test "text that isn't a set of records is unreadable, and not taken for an empty one" {
   expect from_text(each("", "not a record", "[]", `{"by_key":7}`, `{"by_key":{"a":{"thr`)) is none
 }
+
+// Records that are already on people's devices are found by these.
+expect key("first-light", :patient) == "first-light/patient"
+expect key("day-2027-03-01", :rush) == "day-2027-03-01/rush"

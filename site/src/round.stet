@@ -188,6 +188,14 @@ pub spec fn Round.is_run(self, from: Int, to: Int) -> Bool {
   0 <= from <= to <= @market.tickets.size and every ticket in from..to { @is_served(ticket) }
 }
 
+// Whether some run is this long, and none is longer.
+pub spec fn Round.has_longest_run(self, length: Int) -> Bool {
+  orders = @market.tickets.size
+  (any from in 0..=orders { @is_run(from, from + length) }) and every from in 0..=orders {
+    every to in from..=orders { not @is_run(from, to) or to - from <= length }
+  }
+}
+
 // The round ends when every fish has come down and every ticket has been called.
 pub fn Round.is_over(self) -> Bool {
   spec have_all_landed = every fish, height in @throws { fish + height <= @beat }
