@@ -17,6 +17,7 @@ const thinking_ms = 1200
 
 pub fn Pace.beat_ms(self, heights: Heights) -> Int {
   claim result >= brisk_beat_ms
+  claim self == :rush or result == brisk_beat_ms
 
   // The beat is never too short for the highest throw.
   claim if self == :rush { result >= @hold_for(heights.size - 1) + 1000 }

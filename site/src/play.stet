@@ -17,20 +17,49 @@ pub type Play {
   pub readonly grip: Grip = :idle,
   // Whether the next beat will go ahead without waiting for the player.
   pub readonly is_rolling: Bool = false,
-  since_beat_ms: Millis = 0,
+  pub readonly since_beat_ms: Millis = 0,
 }
   claim if @grip is :ready(height) { @round.market.heights.has(height) }
   claim @pace == :rush or not @is_rolling
+  // A beat is never overdue.
+  claim @since_beat_ms < beat_length(@round, @pace)
+  // A beat doesn't wait in a rush that's rolling, or for a fish that has been let go.
+  claim if @round.awaits_throw() {
+    @since_beat_ms == 0 and not @is_rolling and @grip is not :ready(_)
+  }
+  claim @grip == :idle or has_fish(@round)
 
-pub fn Play.new(market: Market, pace: Pace) -> Play { Play { round: Round(market), pace } }
+spec fn has_fish(round: Round) -> Bool { round.throws.size < round.market.ice.size }
+
+// Once the ice is empty there's no throw to leave time for, so the last fish come down briskly.
+spec fn beat_length(round: Round, pace: Pace) -> Int {
+  if has_fish(round) { pace.beat_ms(round.market.heights) } else { brisk_beat_ms }
+}
+
+pub fn Play.new(market: Market, pace: Pace) -> Play {
+  claim identical(result, Play { round: Round(market), pace })
+
+  Play { round: Round(market), pace }
+}
 
 // The height that the fish in hand would be thrown to, once the button has been pressed.
 pub fn Play.aim(self) -> Height? {
   claim if result is some(height) { @round.market.heights.has(height) }
+  claim if @grip == :idle { result is none } else { result == @height_if_thrown(0) }
 
   match @grip {
     :idle => none
     :holding(held_ms) => @pace.height_after(held_ms, @round.market.heights)
+    :ready(height) => height
+  }
+}
+
+// Where the fish in hand would go, if it left this much later.
+spec fn Play.height_if_thrown(self, later_ms: Int) -> Int {
+  heights = @round.market.heights
+  match @grip {
+    :idle => heights[0]
+    :holding(held_ms) => heights[min((held_ms + later_ms) / @pace.step_ms, heights.size - 1)]
     :ready(height) => height
   }
 }
@@ -58,6 +87,13 @@ fn Play.beat_ms(self) -> Int {
 
 // Pressing again before a fish has left starts its aim over.
 pub fn Play.press(edit self) {
+  claim identical(self, Play { ..old self, grip: @grip })
+  claim if has_fish(@round) and old @grip is not :holding(_) {
+    @grip == :holding(0)
+  } else {
+    @grip == old @grip
+  }
+
   if @round.next_fish() is not none and not @is_holding() { @grip = :holding(0) }
 }
 
@@ -69,21 +105,52 @@ pub fn Play.release(edit self) {
     identical(@round, old @round) and @aim() == old @aim()
   }
 
+  claim @keeps_terms(old self)
+    and @round.beat == old @round.beat
+    and @since_beat_ms == old @since_beat_ms
+
+  // Otherwise it's left ready for the beat. Either way, that sets a rush rolling.
+  claim if old @grip is :holding(_) {
+    @is_rolling == (@pace == :rush)
+      and if old @round.awaits_throw() { @grip == :idle } else { @grip is :ready(_) }
+  } else {
+    identical(self, old self)
+  }
+
   :holding(held_ms) = @grip else return
-  @grip = :ready(@pace.height_after(held_ms, @round.market.heights))
+  height = @pace.height_after(held_ms, @round.market.heights)
+  if @round.awaits_throw() {
+    @round.throw(height)
+    @grip = :idle
+  } else {
+    @grip = :ready(height)
+  }
+
   @is_rolling = @pace == :rush
-  if @round.awaits_throw() { @throw() }
+}
+
+spec fn Play.keeps_terms(self, before: Play) -> Bool {
+  identical(@round.market, before.round.market) and @pace == before.pace
 }
 
 // Gives up a hold, and throws nothing.
 pub fn Play.cancel(edit self) {
+  claim identical(self, Play { ..old self, grip: without_hold(old @grip) })
+
   if @is_holding() { @grip = :idle }
 }
 
 // Gives up a hold, and has the next beat wait for the player.
 pub fn Play.pause(edit self) {
+  claim identical(self, Play { ..old self, grip: without_hold(old @grip), is_rolling: false })
+
   @cancel()
   @is_rolling = false
+}
+
+// A fish that has been let go isn't taken back.
+spec fn without_hold(grip: Grip) -> Grip {
+  if grip is :holding(_) { :idle } else { grip }
 }
 
 // A longer gap between frames counts as this long, so that a stall can't skip a height or a beat.
@@ -92,28 +159,56 @@ pub const longest_frame_ms = 100
 pub fn Play.advance(edit self, elapsed_ms: Millis) {
   // Outside a rush, time alone never throws a fish that the player hasn't let go of.
   claim old @is_rolling or old @grip is :ready(_) or @round.throws == old @round.throws
+  claim @keeps_terms(old self) and @is_rolling == old @is_rolling
+
+  // A beat strikes just when its time is up, and what's left over counts towards the next.
+  spec passed_ms = min(elapsed_ms, longest_frame_ms)
+  spec length_ms = beat_length(old @round, old @pace)
+  spec is_due = (old self).is_beating() and old @since_beat_ms + passed_ms >= length_ms
+  claim @round.beat == old @round.beat + Int(is_due)
+  claim if @is_beating() {
+    @since_beat_ms == old @since_beat_ms + passed_ms - if is_due { length_ms } else { 0 }
+  }
+
+  // The beat throws a fish that's been let go, or any fish in a rush. Until then, a hold grows.
+  claim if is_due and has_fish(old @round) and (old @is_rolling or old @grip is :ready(_)) {
+    @round.throws == old @round.throws + [(old self).height_if_thrown(passed_ms)] and @grip == :idle
+  } else {
+    @round.throws == old @round.throws and match old @grip {
+      :holding(before_ms) => @grip is :holding(held_ms) and held_ms == before_ms + passed_ms
+      else => @grip == old @grip
+    }
+  }
+
+  // However late a frame is, a hold doesn't pass over a height without showing it.
+  claim if old @aim() is some(before) and @aim() is some(after) {
+    every height in @round.market.heights { not (before < height < after) }
+  }
+
+  // The page stops its clock while nothing is moving, which mustn't hold anything up.
+  claim old @is_moving() or identical(self, old self)
 
   step_ms = min(elapsed_ms, longest_frame_ms)
   if @grip is :holding(held_ms) { @grip = :holding(held_ms + step_ms) }
   if @round.awaits_throw() or @round.is_over() { return }
 
-  @since_beat_ms += step_ms
-  if @since_beat_ms >= @beat_ms() { @strike_beat() }
+  spare_ms = @since_beat_ms + step_ms - @beat_ms()
+  if spare_ms < 0 { @since_beat_ms += step_ms } else { @strike_beat(spare_ms) }
 }
 
-fn Play.strike_beat(edit self) {
-  require not @round.awaits_throw()
+// Whether the time until the next beat is running down.
+spec fn Play.is_beating(self) -> Bool { not (@round.awaits_throw() or @round.is_over()) }
+
+fn Play.strike_beat(edit self, spare_ms: Millis) {
+  require not @round.awaits_throw() and spare_ms < longest_frame_ms
+
+  height = @aim() else @round.market.heights[0]
+  @round.strike_beat()
+  if @round.awaits_throw() and (@is_rolling or @grip is :ready(_)) {
+    @round.throw(height)
+    @grip = :idle
+  }
 
   // Carrying over the spare time keeps a rolling beat even.
-  spare_ms = @since_beat_ms % @beat_ms()
-  @round.strike_beat()
-  if @round.awaits_throw() and (@is_rolling or @grip is :ready(_)) { @throw() }
   @since_beat_ms = if @round.awaits_throw() or @round.is_over() { 0 } else { spare_ms }
-}
-
-fn Play.throw(edit self) {
-  require @round.awaits_throw()
-
-  @round.throw(@aim() else @round.market.heights[0])
-  @grip = :idle
 }
