@@ -1,7 +1,8 @@
 // The fishmonger plays a market's solution himself, with the same button as the player.
-import ./market { Market, Recipe }
-import ./pace { Millis }
-import ./play { Play }
+import ./market { Market, Recipe, top_height }
+import ./pace { Millis, Pace }
+import ./play { Play, longest_frame_ms }
+import ./round { Round }
 
 // The page opens on this one. It isn't among the stalls, so it gives nothing away.
 const showpiece =
@@ -15,12 +16,85 @@ pub fn opening() -> Play {
 }
 
 pub fn advance(edit play: Play, elapsed_ms: Millis) {
+  claim if is_on_course(old play) { is_on_course(play) }
+  claim if elapsed_ms > 0 and not old play.round.is_over() { is_further_on(play, old play) }
+
   play.advance(elapsed_ms)
   wanted = play.round.market.solution.get(play.round.throws.size) else return
   match play.grip {
     :idle => play.press()
     // He lingers on the height for a moment, so that it can be seen.
-    :holding(_) => if play.aim() == wanted and play.aim_progress() >= 0.5 { play.release() }
+    :holding(held_ms) => if play.aim() == wanted and is_past_halfway(play.pace, held_ms) {
+      play.release()
+    }
     :ready(_) => {}
   }
+}
+
+fn is_past_halfway(pace: Pace, held_ms: Millis) -> Bool {
+  held_ms % pace.step_ms >= pace.step_ms / 2
+}
+
+// Every throw so far has followed the solution, and there's still time for the next one to.
+spec fn is_on_course(play: Play) -> Bool {
+  (market, thrown) = (play.round.market, play.round.throws.size)
+  if play.round.throws != market.solution[..thrown] { return false }
+  wanted = market.solution.get(thrown) else return true
+  step = market.heights.find(wanted) else return false
+  match play.grip {
+    :idle => play.since_beat_ms == 0
+    :holding(held_ms) => held_ms < play.pace.hold_for(step) + play.pace.step_ms / 2
+      and (not play.is_rolling or play.since_beat_ms <= held_ms + longest_frame_ms)
+    :ready(height) => height == wanted
+  }
+}
+
+// The gaps between frames, which repeat for as long as they're needed.
+pub type Frames = List<Millis> where it.size > 0 and it.all(gap_ms => gap_ms > 0)
+
+// Every market can be sold out with the button, at either pace, however the frames come. The page
+// doesn't call this, which is here for its claims.
+pub fn play_through(market: Market, pace: Pace, frames: Frames) -> Round {
+  claim terminates
+  claim never panics
+  claim identical(result.market, market) and result.is_over()
+  claim result.is_run(0, market.tickets.size)
+
+  // With so few heights, no beat or hold is as long as time_left allows for.
+  proof pigeonhole_in_range(market.heights, height => height, 1, top_height + 1)
+  prove market.heights.size <= top_height
+
+  var play = Play(market, pace), frame = 0
+  while not play.round.is_over() {
+    invariant is_on_course(play) and identical(play.round.market, market)
+    decreases (
+      market.ice.size + top_height - play.round.beat,
+      market.ice.size - play.round.throws.size,
+      time_left(play),
+    )
+
+    prove play.round.beat < market.ice.size + top_height
+    prove time_left(play) >= 0
+    prove frames[frame] > 0
+    prove if play.grip is :holding(held_ms) { held_ms < 10_000 }
+    advance(edit play, frames[frame])
+    frame = (frame + 1) % frames.size
+  }
+
+  play.round
+}
+
+spec fn is_further_on(after: Play, before: Play) -> Bool {
+  if after.round.beat != before.round.beat { return after.round.beat > before.round.beat }
+  if after.round.throws.size != before.round.throws.size {
+    return after.round.throws.size > before.round.throws.size
+  }
+
+  time_left(after) < time_left(before)
+}
+
+// No less than the time until the next throw or beat.
+spec fn time_left(play: Play) -> Int {
+  if not play.round.awaits_throw() { return 10_000 - play.since_beat_ms }
+  if play.grip is :holding(held_ms) { 10_000 - held_ms } else { 10_001 }
 }

@@ -1,4 +1,6 @@
+import time { Date }
 import ./samples { small_market }
+import ./stalls
 
 fn Play.wait(edit self, ms: Int) {
   for _ in 0..ms / 10 { @advance(10) }
@@ -81,6 +83,22 @@ test "a frame that comes very late doesn't skip heights" {
   play.press()
   play.advance(5000)
   expect play.aim() == 1
+}
+
+// Unlike the fishmonger, this player stops to think before each throw, and holds by the clock.
+test "every market can be sold out in a rush, by holds at either end of each height's window" {
+  market = stalls.all(Date { year: 2027, month: 3, day: each(1..=4) })[each(0..8)].market
+  (thinking_ms, late_ms) = (each(0, 950), each(0, 240))
+  var play = Play(market, :rush)
+  for fish, height in market.solution {
+    play.wait(thinking_ms)
+    play.hold(250 * market.heights.count(other => other < height) + late_ms)
+    while play.round.throws.size == fish { play.wait(10) }
+  }
+
+  play.wait(7 * 700)
+  expect play.round.throws == market.solution
+  expect play.round.is_over() and play.round.is_sold_out()
 }
 
 type Step = press | release | cancel | pause | wait(tens_of_ms: u8)

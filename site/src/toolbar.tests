@@ -1,5 +1,7 @@
-import test_tabs { BrowserTab, becomes_true, css, wait }
-import ./player { aim_and_release, in_hand, open_game, scores, throw_all }
+import test_tabs { BrowserTab, becomes_true, css, open_blank_tab, wait }
+import time { Date }
+import ./player { aim_and_release, choose_market, in_hand, open_game, scores, throw_all }
+import ./stalls
 
 with test_tabs
 
@@ -43,6 +45,25 @@ test "a rush can be played perfectly, a throw to a beat" {
 
   wait(2s)
   expect scores(tab) == ["6/6", "6", "6"]
+}
+
+test "a market with heights missing can be sold out in a rush, which is that pace's record alone" {
+  set_time_limit(120s)
+  tab = open_blank_tab()
+  tab.store(:local, "is_sound_on", "false")
+  tab.visit("/")
+  tab.set_frame_rate(10)
+  tab.click("Rush hour")
+  choose_market(tab, "Odd Lots")
+  for height in stalls.all(Date { year: 2027, month: 3, day: 1 })[2].market.solution {
+    aim_and_release(tab, height)
+    expect becomes_true(3s, () => tab.is_visible("Longer is higher"))
+  }
+
+  wait(3s)
+  expect scores(tab) == ["12/12", "12", "12"] and tab.is_visible("Sold out!")
+  tab.click("Take your time")
+  expect scores(tab) == ["0/12", "0", "0"]
 }
 
 test "a rush waits for the first throw, and for none after that" {
