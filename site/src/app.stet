@@ -6,10 +6,14 @@ import ./picker { Picker }
 import ./receipt { Receipt }
 import ./scene { Scene }
 import ./scoreboard { Commentary, Scoreboard }
+import ./sound
 import ./speaker { Speaker, WebSpeaker }
 import ./toolbar { Toolbar }
 
 with Speaker = WebSpeaker {}
+
+// No other handler or task can write over what's saved.
+claim never uses Storage.set except [game.keep_record, sound.toggle]
 
 view Page() {
   <main class="dark" on.keydown={controls.key_down(event)} on.keyup={controls.key_up(event)}>

@@ -24,6 +24,9 @@ pub live round = @play.round
 pub live aim = @play.aim()
 pub live is_playing = @mode == :playing
 
+// A record is filed under the stall and the pace, so those have to be what's being played.
+tested claim if @is_playing { @round.market == @stall.market and @play.pace == @pace }
+
 live saved = storage.slot("records", Records {}, from_text: records.from_text)
 
 // The round that holds the record for a stall, at the current pace.

@@ -43,3 +43,13 @@ test "the catch of the day goes by the player's own date" {
   expect other.texts(css("#this-round .ice-row abbr")).join("") == "CKCPCPKSSPSPSSKCKK"
   expect tab.texts(css("#this-round .ice-row abbr")).join("") != "CKCPCPKSSPSPSSKCKK"
 }
+
+test "the catch of the day stays the same past midnight, until the page is opened again" {
+  tab = open_game()
+  wait(24h)
+  choose_market(tab, "Catch of the Day")
+  expect tab.texts(css("#this-round .ice-row abbr")).join("") == "CKCPCPKSSPSPSSKCKK"
+  tab.reload()
+  choose_market(tab, "Catch of the Day")
+  expect tab.texts(css("#this-round .ice-row abbr")).join("") != "CKCPCPKSSPSPSSKCKK"
+}

@@ -95,6 +95,15 @@ test "Pause stops a rush on the next beat, and Space goes on with it" {
   expect thrown(tab) == "4 2 1" and not tab.has_text(css(".commentary"), "The beat waits")
 }
 
+test "Escape pauses a rush, but a fish that was let go still leaves on its beat" {
+  tab = open_rush()
+  aim_and_release(tab, 4)
+  aim_and_release(tab, 2)
+  tab.press("escape")
+  wait(7s)
+  expect thrown(tab) == "4 2" and tab.has_text(css(".commentary"), "The beat waits")
+}
+
 test "leaving the tab pauses a rush, and gives up the hold" {
   tab = open_rush()
   aim_and_release(tab, 4)
