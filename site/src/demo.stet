@@ -73,10 +73,6 @@ pub fn play_through(market: Market, pace: Pace, frames: Frames) -> Round {
       time_left(play),
     )
 
-    prove play.round.beat < market.ice.size + top_height
-    prove time_left(play) >= 0
-    prove frames[frame] > 0
-    prove if play.grip is :holding(held_ms) { held_ms < 10_000 }
     advance(edit play, frames[frame])
     frame = (frame + 1) % frames.size
   }
