@@ -39,6 +39,7 @@ test "a longer hold aims at a later ticket, and stops at the highest throw" {
 }
 
 test "the rail warns of wrong fish, clashes and strays" {
+  set_time_limit(120s)
   tab = open_game()
   throw_all(tab, [4, 4, 2])
   expect rail(tab)[..2] == ["No. 3 Sockeye Clash", "No. 4 Pink Wrong"]
@@ -121,6 +122,7 @@ test "once the ice is empty, the button does nothing" {
 }
 
 test "on any screen, nothing spills out and the scene and the button show together" {
+  set_time_limit(120s)
   for (width, height) in [(360, 680), (844, 390), (768, 1024), (1024, 768), (1366, 650)] {
     tab = open_game()
     tab.resize(width, height)

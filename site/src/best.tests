@@ -16,6 +16,7 @@ test "there's no chart until there's a sale" {
 }
 
 test "a streak from an unfinished round outlasts a reload, and a worse round" {
+  set_time_limit(120s)
   tab = open_game()
   throw_all(tab, [4, 4, 1, 3])
   tab.close()

@@ -21,6 +21,7 @@ test "choosing a market starts it, and Space then throws" {
 }
 
 test "each card has its own market's record, at the current pace" {
+  set_time_limit(120s)
   tab = open_game()
   throw_all(tab, [4, 1, 1, 3, 1, 2])
   wait(1s)

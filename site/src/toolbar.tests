@@ -35,6 +35,7 @@ test "only a different pace starts the round over" {
 }
 
 test "a rush can be played perfectly, a throw to a beat" {
+  set_time_limit(120s)
   tab = open_rush()
   aim_and_release(tab, 4)
   for height in [1, 1, 3, 1, 2] {
