@@ -40,42 +40,97 @@ Where the brief was silent:
 - A drop loses every fish on that beat, even one that was right. A fish that isn't sold is gone.
 - A fish leaves only on a beat. Pressing again before then starts its aim over. In a rush, a fish
   that hasn't been aimed goes at the lowest height, and one that's still held goes as it is.
-- A streak is saved as soon as it beats the record, even if the round is never finished. The
-  fishmonger's own rounds don't count.
+- Pausing gives up a hold, but a fish that has been let go still leaves on its beat.
+- A gap between frames counts as a tenth of a second at most, so a stall slows the game down.
+- A streak is saved as soon as it beats the record, even if the round is never finished. A tie keeps
+  the earlier chart. The fishmonger's own rounds don't count.
+- A saved record that's damaged is ignored, and the others are kept. If the saved text isn't a set of
+  records at all, as when it's cut short, they start afresh, and the next save copies that text to
+  "records.unread" in the browser's storage.
 - The day's market goes by the device's date when the page was opened.
 
 ## What's proved
 
-These hold for every market and every series of throws.
+These hold for every market and every series of throws, presses and frames. They're about the rules'
+own files, and stop where the page takes over: no proof covers which of them a click calls, or what's
+drawn from their answers. Apart from the fishmonger's, they say nothing of a call that panics.
+
+**Beats and sales** (round.stet)
 
 - Each throw uses one of the market's heights, and a fish that's thrown to height *h* comes down
-  exactly *h* beats later. (round.stet)
+  exactly *h* beats later.
 - A beat is a drop exactly when two or more fish come down on it. It's a sale exactly when one does,
-  and that fish is the kind on the beat's ticket. A later throw can't change whether it was a sale,
-  and a ticket isn't counted before its beat. (round.stet)
+  and that fish is the kind on the beat's ticket. Any other miss is put down to the right cause. A
+  later throw can't change what happened on a beat, and a ticket isn't counted before its beat.
 - A round is over exactly when every fish has been thrown and has come down, and every ticket has
-  been called. (round.stet)
+  been called.
+- The heights that the advice goes by are just those that reach a free ticket of the right kind.
+
+**The scores** (round.stet, streak.stet)
+
+- The number sold is the number of tickets that were sales, and a market is sold out exactly when
+  they all were.
+- The best streak is unbroken, there's none longer, and it's the earliest of those that tie. The
+  current streak goes back just to the last miss.
+- The fish in the air are just those that have yet to land, and the cat's are just those that landed
+  without a sale. With the number sold, they add up to the number thrown.
+
+**The markets** (market.stet, round.stet, demo.stet)
+
+- A market has its recipe's heights, opening and number of orders, and no kinds but the recipe's. Its
+  ice has the same fish as its tickets.
 - Every market that can be made, including each day's, has a solution that uses only its own heights,
-  and those throws sell every ticket. (market.stet, round.stet)
-- Given which tickets were sales, the longest streak is unbroken and there's none longer, and the
-  current streak goes back just to the last miss. (streak.stet)
-- Offering a round to the records leaves that record at the longer of the two streaks, and changes no
-  other record. (records.stet)
+  and those throws sell every ticket.
+- Every market can be sold out with the button, at either pace. The fishmonger only presses and lets
+  go, and however long or uneven the frames are, he finishes and serves everyone. He reacts within a
+  frame, so a player who stops to think is only tested.
+
+**Time and the button** (pace.stet, play.stet)
+
 - A longer hold never gives a lower throw, and each height has a window of at least a quarter of a
-  second. A rush's beat is at least a second longer than the hold for the top height. (pace.stet)
-- While the beat is waiting, letting go throws the height that was aimed at. Outside a rush, time
-  alone never throws a fish that hasn't been let go. (play.stet)
+  second. A late frame never skips a height. While there are fish to throw, a rush's beat is at least
+  a second longer than the hold for the top height.
+- A beat strikes on just the frame when its time is up. The time that's left over counts towards the
+  next, unless that one has to wait for a throw.
+- While the beat is waiting, letting go throws the height that was aimed at. A fish that's let go
+  early leaves on the beat, at that height.
+- Letting go sets a rush rolling, and only a pause stops it. Each beat then throws a fish: one that's
+  still held at the height that the hold has reached, and one that wasn't aimed at the lowest. At any
+  other time, time alone never throws a fish that hasn't been let go.
+- Pressing, cancelling and pausing leave the round and the beat's time alone.
+
+**The records** (records.stet)
+
+- A record's length is the longest run of sales in its saved throws, or 0 if there's no record that
+  fits the market.
+- A round with a longer streak becomes the record, chart and all. A tie or a shorter one changes
+  nothing, and no other record is ever touched. No two stalls' ids or paces share a key.
+- Records that are written as text read back the same.
+
+The compiler also checks that the page's code saves only through `game.keep_record` and
+`sound.toggle`. (app.stet)
 
 ## What's only tested
 
-- The passing of time: that beats come evenly, that a throw which is let go early leaves on the beat,
-  and that a round can always be finished.
-- That the ice really is out of order, for the seven markets and three years of daily ones.
+- That the page passes on the keys, the pointer, touch and the browser's frames, and pauses when it
+  should. Two markets are played through in Rush hour on the page.
+- That a player who stops to think for almost a second, and holds by the clock, can sell out the seven
+  markets and four daily ones in a rush. That a round can be finished after any presses at all.
+- That the ice really is out of order, for the seven markets and three years of daily ones, and that
+  the kinds come in even shares. That the seven markets and their ids don't change under old records.
 - Everything that's shown or heard. Page tests read back the rail, the scores, the fish in flight, the
   charts and the receipt, and check the layout at five sizes. The notes are checked through a fake
   speaker, and nobody has listened to the real ones.
-- The keys, the pointer and touch, and holds that are interrupted.
-- Saving, including reloads, two tabs, and storage that's damaged or full.
+- When a round is offered to the records, and that the fishmonger's aren't. That it's filed under the
+  stall and the pace being played is a `tested claim`, tried after each event of the page tests.
+- Saving, including reloads, two tabs and full storage, and that a damaged record spares the others.
+  A browser has no lock on this storage, so of two tabs that save in the same instant, one may lose.
+
+## What's checked at run time
+
+A recipe makes sense, a market's heights rise, a fish is thrown only when one is due, and a beat never
+strikes past one that is. A slip there would panic. Each saved record is checked against its market
+whenever it's read.
 
 ## The code
 
@@ -84,6 +139,7 @@ Everything is in site/src, and a view's styles are in the .css file beside it.
 | | Files |
 |-|-|
 | The rules, with no vars or views | salmon, market, round, streak, pace, play, records |
+| Lemmas about counting | proofs/round |
 | Other plain code | stalls, demo, flight, words |
 | The state and the clock | game |
 | The scene | scene, backdrop, people, floor, fish |
