@@ -28,6 +28,9 @@ pub fn throw_all(tab: BrowserTab, heights: [Int]) {
 
 pub fn in_hand(tab: BrowserTab) -> List<Text> { tab.texts(css(".held b")) }
 
+// The height of each throw so far, as the chart has them.
+pub fn thrown(tab: BrowserTab) -> Text { tab.texts(css("#this-round .ice-row small")).join(" ") }
+
 // The figures over the scene, from left to right.
 pub fn scores(tab: BrowserTab) -> List<Text> { tab.texts(css(".scoreboard dd")) }
 

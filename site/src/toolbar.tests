@@ -1,11 +1,9 @@
 import test_tabs { BrowserTab, becomes_true, css, open_blank_tab, wait }
 import time { Date }
-import ./player { aim_and_release, choose_market, in_hand, open_game, scores, throw_all }
+import ./player { aim_and_release, choose_market, in_hand, open_game, scores, throw_all, thrown }
 import ./stalls
 
 with test_tabs
-
-fn thrown(tab: BrowserTab) -> Text { tab.texts(css("#this-round .ice-row small")).join(" ") }
 
 fn open_rush() -> BrowserTab {
   tab = open_game()
