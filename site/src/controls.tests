@@ -1,5 +1,5 @@
 // The ways to hold the button, and how they get along.
-import test_tabs { wait }
+import test_tabs { BrowserTab, css, wait }
 import ./player { open_game, throw_button, thrown }
 
 with test_tabs
@@ -14,4 +14,81 @@ test "a switch's first click starts a hold, even after a finger has slid off the
   wait(1500ms)
   tab.fire_event(throw_button, "click")
   expect thrown(tab) == "4"
+}
+
+type Input = space | enter | mouse | finger | bare_click
+
+fn begin_hold(tab: BrowserTab, input: Input) {
+  match input {
+    :space | :enter => tab.key_down(input.name)
+    :mouse => {
+      tab.hover(throw_button)
+      tab.pointer_down()
+    }
+    :finger => tab.finger_down(throw_button, 40.0, 40.0)
+    :bare_click => tab.fire_event(throw_button, "click")
+  }
+}
+
+fn end_hold(tab: BrowserTab, input: Input) {
+  match input {
+    :space | :enter => tab.key_up(input.name)
+    :mouse => tab.pointer_up()
+    :finger => tab.finger_up()
+    :bare_click => begin_hold(tab, input)
+  }
+}
+
+// The ways in which a hold can end with nothing thrown.
+type FalseStart = finger_slides_off | mouse_slides_off | touch_is_interrupted | escape
+
+fn make_false_start(tab: BrowserTab, false_start: FalseStart) {
+  match false_start {
+    :finger_slides_off => {
+      begin_hold(tab, :finger)
+      tab.finger_move(throw_button, -60.0, 40.0)
+      tab.finger_up()
+    }
+    :mouse_slides_off => {
+      begin_hold(tab, :mouse)
+      tab.point_at(throw_button, -60.0, 40.0)
+      tab.pointer_up()
+    }
+    :touch_is_interrupted => {
+      begin_hold(tab, :finger)
+      tab.cancel_touch()
+    }
+    :escape => {
+      begin_hold(tab, :mouse)
+      tab.press("escape")
+      tab.pointer_up()
+    }
+  }
+}
+
+// With few frames and no sound, a test can afford many holds. One of 700 ms is a throw of 2.
+fn open_quiet_game() -> BrowserTab {
+  tab = open_game()
+  tab.set_frame_rate(10)
+  tab.click("Sound")
+  tab
+}
+
+fn is_left_with(tab: BrowserTab, throws: Str) -> Bool {
+  thrown(tab) == throws and tab.count(css(".aimed")) == 0
+}
+
+test "with any input, and after any false start, one hold makes one throw of its height" {
+  set_time_limit(120s)
+  tab = open_quiet_game()
+  input = Input.all[each(0..Input.all.size)]
+  for false_start in FalseStart.all {
+    make_false_start(tab, false_start)
+    wait(1s)
+    begin_hold(tab, input)
+    wait(700ms)
+    end_hold(tab, input)
+    expect is_left_with(tab, "2")
+    tab.click("Start over")
+  }
 }
