@@ -42,9 +42,12 @@ view YourTurnButton() {
   </button>
 }
 
+// A pointer that lets go may or may not send a click, which mustn't count as another press. If it
+// does, that comes within this time.
+const click_delay_ms = 500.0
+
 view ThrowButton() {
-  // A pointer's press is followed by a click, which mustn't count as another.
-  var expects_click = false
+  var ignores_clicks_until = 0.0
 
   <button
     id="throw"
@@ -52,18 +55,17 @@ view ThrowButton() {
     class.down={game.play.is_holding()}
     aria-label="Hold to throw"
     aria-disabled={game.round.in_hand() is none}
-    on.pointerdown={
-      if event.button != 0 { return }
-      @expects_click = true
-      game.press()
-    }
+    on.pointerdown={if event.button == 0 { game.press() }}
     // With this handler, the button hears the pointer's release even outside its edges.
     on.pointermove={}
-    on.pointerup={if is_inside(event) { game.release() } else { game.cancel() }}
+    on.pointerup={
+      @ignores_clicks_until = event.time_stamp + click_delay_ms
+      if is_inside(event) { game.release() } else { game.cancel() }
+    }
     on.pointercancel={game.cancel()}
     on.contextmenu.prevent={}
     on.keydown={if event.key == " " or event.key == "Enter" { press_key(event) }}
-    on.click={if @expects_click { @expects_click = false } else { toggle_hold() }}
+    on.click={if event.time_stamp >= @ignores_clicks_until { toggle_hold() }}
   >
     match game.play.grip {
       :idle => <b>"Hold to throw"</b> <small>"Longer is higher"</small> <kbd>"Space"</kbd>
