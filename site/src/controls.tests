@@ -16,6 +16,17 @@ test "a switch's first click starts a hold, even after a finger has slid off the
   expect thrown(tab) == "4"
 }
 
+test "a second finger that brushes the button doesn't throw the fish" {
+  tab = open_game()
+  tab.finger_down(throw_button, 40.0, 40.0)
+  wait(500ms)
+  tab.finger_down(throw_button, 140.0, 40.0, finger: 2)
+  tab.finger_up(finger: 2)
+  wait(1s)
+  tab.finger_up()
+  expect thrown(tab) == "4"
+}
+
 type Input = space | enter | mouse | finger | bare_click
 
 fn begin_hold(tab: BrowserTab, input: Input) {
