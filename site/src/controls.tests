@@ -103,3 +103,45 @@ test "with any input, and after any false start, one hold makes one throw of its
     tab.click("Start over")
   }
 }
+
+test "a hold goes on until its own input lets go, whatever else is pressed" {
+  set_time_limit(120s)
+  tab = open_quiet_game()
+  holds = [Input.space, :enter, :mouse, :finger]
+  input = holds[each(0..holds.size)]
+  begin_hold(tab, input)
+  wait(700ms)
+  for other in holds.filter(it => it != input) {
+    begin_hold(tab, other)
+    end_hold(tab, other)
+  }
+
+  if input != :mouse {
+    tab.right_click(throw_button)
+    make_false_start(tab, :mouse_slides_off)
+  }
+
+  if input != :finger {
+    make_false_start(tab, :finger_slides_off)
+    make_false_start(tab, :touch_is_interrupted)
+  }
+
+  expect thrown(tab) == ""
+  wait(400ms)
+  end_hold(tab, input)
+  expect is_left_with(tab, "3")
+}
+
+test "a hold that a click started can be ended with any input" {
+  set_time_limit(120s)
+  tab = open_quiet_game()
+  for input in Input.all {
+    begin_hold(tab, :bare_click)
+    wait(700ms)
+    if input != :bare_click { begin_hold(tab, input) }
+    end_hold(tab, input)
+    expect is_left_with(tab, "2")
+    tab.click("Start over")
+    wait(1s)
+  }
+}
