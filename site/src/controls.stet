@@ -55,14 +55,14 @@ view ThrowButton() {
     class.down={game.play.is_holding()}
     aria-label="Hold to throw"
     aria-disabled={game.round.in_hand() is none}
-    on.pointerdown={if event.button == 0 { game.press() }}
+    on.pointerdown={if event.button == 0 { press(:pointer(event.id)) }}
     // With this handler, the button hears the pointer's release even outside its edges.
     on.pointermove={}
     on.pointerup={
       @ignores_clicks_until = event.time_stamp + click_delay_ms
-      if is_inside(event) { game.release() } else { game.cancel() }
+      lift_pointer(event)
     }
-    on.pointercancel={game.cancel()}
+    on.pointercancel={if @holder == :pointer(event.id) { game.cancel() }}
     on.contextmenu.prevent={}
     on.keydown={if event.key == " " or event.key == "Enter" { press_key(event) }}
     on.click={if event.time_stamp >= @ignores_clicks_until { toggle_hold() }}
@@ -90,19 +90,37 @@ fn hold_hint() -> Str {
   if game.play.aim_progress() < 1.0 { "Let go to throw" } else { "Too far? Esc or slide off" }
 }
 
+// What's keeping the button down. Nothing else can end its hold.
+type Holder =
+  | key(Text)
+  | pointer(id: Int)
+  | nobody  // A click started the hold, so whatever is pressed next takes it over.
+
+var holder = Holder.nobody
+
+fn press(by: Holder) {
+  if not game.play.is_holding() or @holder == :nobody { @holder = by }
+  game.press()
+}
+
+fn lift_pointer(event: PointerEvent) {
+  if @holder != :pointer(event.id) { return }
+  if is_inside(event) { game.release() } else { game.cancel() }
+}
+
 fn is_inside(event: PointerEvent) -> Bool {
   0.0 <= event.x <= event.width and 0.0 <= event.y <= event.height
 }
 
 // A switch or a voice command can click but can't hold, so one click starts and another throws.
 fn toggle_hold() {
-  if game.play.is_holding() { game.release() } else { game.press() }
+  if game.play.is_holding() { game.release() } else { press(:nobody) }
 }
 
 fn press_key(event: KeyEvent) {
   event.prevent_default()
   if event.repeat { return }
-  if game.is_playing { game.press() } else { game.start(game.stall) }
+  if game.is_playing { press(:key(event.key)) } else { game.start(game.stall) }
 }
 
 // These two hear the whole page. Space throws when nothing has the focus, and is otherwise left to
@@ -115,6 +133,6 @@ pub fn key_down(event: KeyEvent) {
 pub fn key_up(event: KeyEvent) {
   if (event.key == " " or event.key == "Enter") and game.is_playing and game.play.is_holding() {
     event.prevent_default()
-    game.release()
+    if @holder == :key(event.key) { game.release() }
   }
 }
