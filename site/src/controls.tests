@@ -27,6 +27,20 @@ test "a second finger that brushes the button doesn't throw the fish" {
   expect thrown(tab) == "4"
 }
 
+// When a switch or a voice command activates a button, Chromium sends a whole click from a mouse,
+// all at once and with no pressure.
+fn assistive_click(tab: BrowserTab) {
+  for event in ["pointerdown", "pointerup", "click"] { tab.fire_event(throw_button, event) }
+}
+
+test "one voice command starts a hold, and another ends it" {
+  tab = open_game()
+  assistive_click(tab)
+  wait(1500ms)
+  assistive_click(tab)
+  expect thrown(tab) == "4"
+}
+
 type Input = space | enter | mouse | finger | bare_click
 
 fn begin_hold(tab: BrowserTab, input: Input) {
