@@ -41,7 +41,8 @@ test "one voice command starts a hold, and another ends it" {
   expect thrown(tab) == "4"
 }
 
-type Input = space | enter | mouse | finger | bare_click
+// Not every browser reports a mouse's pressure.
+type Input = space | enter | mouse | weightless_mouse | finger | bare_click | assistive_click
 
 fn begin_hold(tab: BrowserTab, input: Input) {
   match input {
@@ -51,7 +52,9 @@ fn begin_hold(tab: BrowserTab, input: Input) {
       tab.pointer_down()
     }
     :finger => tab.finger_down(throw_button, 40.0, 40.0)
+    :weightless_mouse => tab.fire_event(throw_button, "pointerdown")
     :bare_click => tab.fire_event(throw_button, "click")
+    :assistive_click => assistive_click(tab)
   }
 }
 
@@ -60,7 +63,8 @@ fn end_hold(tab: BrowserTab, input: Input) {
     :space | :enter => tab.key_up(input.name)
     :mouse => tab.pointer_up()
     :finger => tab.finger_up()
-    :bare_click => begin_hold(tab, input)
+    :weightless_mouse => for event in ["pointerup", "click"] { tab.fire_event(throw_button, event) }
+    :bare_click | :assistive_click => begin_hold(tab, input)
   }
 }
 
@@ -149,13 +153,24 @@ test "a hold goes on until its own input lets go, whatever else is pressed" {
 test "a hold that a click started can be ended with any input" {
   set_time_limit(120s)
   tab = open_quiet_game()
+  click = each(Input.bare_click, :assistive_click)
   for input in Input.all {
-    begin_hold(tab, :bare_click)
+    begin_hold(tab, click)
     wait(700ms)
-    if input != :bare_click { begin_hold(tab, input) }
+    if input is not (:bare_click | :assistive_click) { begin_hold(tab, input) }
     end_hold(tab, input)
     expect is_left_with(tab, "2")
     tab.click("Start over")
     wait(1s)
+  }
+}
+
+test "a quick tap of a key, a mouse or a finger throws at once" {
+  tab = open_quiet_game()
+  for input in [Input.space, :enter, :mouse, :finger] {
+    begin_hold(tab, input)
+    end_hold(tab, input)
+    expect is_left_with(tab, "1")
+    tab.click("Start over")
   }
 }
