@@ -55,14 +55,14 @@ view ThrowButton() {
     class.down={game.play.is_holding()}
     aria-label="Hold to throw"
     aria-disabled={game.round.in_hand() is none}
-    on.pointerdown={if event.button == 0 { press(:pointer(event.id)) }}
+    on.pointerdown={if event.button == 0 { press(:pointer(Contact(event))) }}
     // With this handler, the button hears the pointer's release even outside its edges.
     on.pointermove={}
     on.pointerup={
       @ignores_clicks_until = event.time_stamp + click_delay_ms
       lift_pointer(event)
     }
-    on.pointercancel={if @holder == :pointer(event.id) { game.cancel() }}
+    on.pointercancel={if holding_contact(event) is not none { game.cancel() }}
     on.contextmenu.prevent={}
     on.keydown={if event.key == " " or event.key == "Enter" { press_key(event) }}
     on.click={if event.time_stamp >= @ignores_clicks_until { toggle_hold() }}
@@ -93,7 +93,7 @@ fn hold_hint() -> Str {
 // What's keeping the button down. Nothing else can end its hold.
 type Holder =
   | key(Text)
-  | pointer(id: Int)
+  | pointer(Contact)
   | nobody  // A click started the hold, so whatever is pressed next takes it over.
 
 var holder = Holder.nobody
@@ -103,8 +103,27 @@ fn press(by: Holder) {
   game.press()
 }
 
+// How a pointer went down on the button.
+type Contact { id: Int, is_weightless: Bool }
+
+fn Contact.new(down: PointerEvent) -> Contact {
+  Contact { id: down.id, is_weightless: down.pressure == 0.0 and not down.touch }
+}
+
+// It's none unless this event's pointer is the holder.
+fn holding_contact(event: PointerEvent) -> Contact? {
+  if @holder is :pointer(contact) and contact.id == event.id { contact } else { none }
+}
+
 fn lift_pointer(event: PointerEvent) {
-  if @holder != :pointer(event.id) { return }
+  contact = holding_contact(event) else return
+
+  // Chromium passes on a switch's click as a press that has no pressure and takes no time.
+  if contact.is_weightless and game.play.grip == :holding(0) {
+    @holder = :nobody
+    return
+  }
+
   if is_inside(event) { game.release() } else { game.cancel() }
 }
 
