@@ -174,3 +174,12 @@ test "a quick tap of a key, a mouse or a finger throws at once" {
     tab.click("Start over")
   }
 }
+
+test "a hold near the top of the button throws, though the button sinks from under it" {
+  tab = open_game()
+  tab.point_at(throw_button, 80.0, 3.0)
+  tab.pointer_down()
+  wait(1500ms)
+  tab.pointer_up()
+  expect thrown(tab) == "4"
+}
