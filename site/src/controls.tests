@@ -183,3 +183,29 @@ test "a hold near the top of the button throws, though the button sinks from und
   tab.pointer_up()
   expect thrown(tab) == "4"
 }
+
+test "at each edge of the button, a pointer that stays throws, and one that slides off doesn't" {
+  set_time_limit(120s)
+  tab = open_quiet_game()
+  (width, height) = each((1280, 800), (360, 680))
+  tab.resize(width, height)
+  box = tab.bounding_box(throw_button)
+  (middle_x, middle_y) = (box.width / 2.0, box.height / 2.0)
+  for (x, y, outward_x, outward_y) in [
+    (middle_x, 1.0, 0.0, -12.0),
+    (middle_x, box.height - 1.0, 0.0, 12.0),
+    (1.0, middle_y, -12.0, 0.0),
+    (box.width - 1.0, middle_y, 12.0, 0.0),
+  ] {
+    for slides_off in [true, false] {
+      tab.point_at(throw_button, x, y)
+      tab.pointer_down()
+      wait(700ms)
+      if slides_off { tab.point_at(throw_button, x + outward_x, y + outward_y) }
+      tab.pointer_up()
+      expect is_left_with(tab, if slides_off { "" } else { "2" })
+    }
+
+    tab.click("Start over")
+  }
+}
