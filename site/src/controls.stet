@@ -104,10 +104,11 @@ fn press(by: Holder) {
 }
 
 // How a pointer went down on the button.
-type Contact { id: Int, is_weightless: Bool }
+type Contact { id: Int, client_x: F64, client_y: F64, is_weightless: Bool }
 
 fn Contact.new(down: PointerEvent) -> Contact {
-  Contact { id: down.id, is_weightless: down.pressure == 0.0 and not down.touch }
+  is_weightless = down.pressure == 0.0 and not down.touch
+  Contact { id: down.id, client_x: down.client_x, client_y: down.client_y, is_weightless }
 }
 
 // It's none unless this event's pointer is the holder.
@@ -124,11 +125,17 @@ fn lift_pointer(event: PointerEvent) {
     return
   }
 
-  if is_inside(event) { game.release() } else { game.cancel() }
+  if has_slid_off(contact, event) { game.cancel() } else { game.release() }
 }
 
-fn is_inside(event: PointerEvent) -> Bool {
-  0.0 <= event.x <= event.width and 0.0 <= event.y <= event.height
+// A hand that means to keep still may wander this many pixels.
+const wobble = 6.0
+
+// The button sinks when it's held, so being outside it doesn't show that the pointer has moved.
+fn has_slid_off(contact: Contact, up: PointerEvent) -> Bool {
+  is_inside = 0.0 <= up.x <= up.width and 0.0 <= up.y <= up.height
+  moved = max((up.client_x - contact.client_x).abs(), (up.client_y - contact.client_y).abs())
+  moved > wobble and not is_inside
 }
 
 // A switch or a voice command can click but can't hold, so one click starts and another throws.
