@@ -1,4 +1,4 @@
-import test_tabs { BrowserTab, css, wait }
+import test_tabs { BrowserTab, becomes_true, css, wait }
 import ./player { in_hand, open_game, scores, throw_all }
 
 with test_tabs
@@ -39,4 +39,18 @@ test "a round with a drop is totted up, and matching its streak isn't a new best
   expect lines(tab)[2] == "Longest streak 3"
   tab.click("See it done")
   expect lines(tab) == [] and tab.is_focused("Your turn")
+}
+
+test "Space that's still down from a rush's last throw doesn't dismiss the receipt" {
+  tab = open_game()
+  tab.set_frame_rate(10)
+  tab.click("Rush hour")
+  tab.press("space")
+  expect becomes_true(10s, () => in_hand(tab) == ["Coho"])
+  wait(1700ms)
+  tab.key_down("space")
+  expect becomes_true(3s, () => tab.is_focused("Play again"))
+  tab.key_repeat("space")
+  tab.key_up("space")
+  expect tab.is_visible("Closing time")
 }
