@@ -1,5 +1,5 @@
 import test_tabs { BrowserTab, becomes_true, css, wait }
-import ./player { in_hand, open_game, scores, throw_all }
+import ./player { in_hand, open_game, scores, throw_all, thrown }
 
 with test_tabs
 
@@ -53,4 +53,23 @@ test "Space that's still down from a rush's last throw doesn't dismiss the recei
   tab.key_repeat("space")
   tab.key_up("space")
   expect tab.is_visible("Closing time")
+}
+
+test "a receipt's button answers only to a key that went down after it appeared" {
+  set_time_limit(120s)
+  key = each("space", "enter")
+  (last_throw, button) = each((2, "Next market"), (3, "Play again"))
+  tab = open_game()
+  tab.set_frame_rate(10)
+  throw_all(tab, [4, 1, 1, 3, 1, last_throw])
+  tab.key_down(key)
+  expect becomes_true(3s, () => tab.is_focused(button))
+  tab.key_repeat(key)
+  tab.key_up(key)
+  expect lines(tab) != []
+
+  tab.key_down(key)
+  tab.key_repeat(key)
+  tab.key_up(key)
+  expect lines(tab) == [] and thrown(tab) == "" and tab.count(css(".aimed")) == 0
 }
