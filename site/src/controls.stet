@@ -154,6 +154,9 @@ fn press_key(event: KeyEvent) {
 pub fn key_down(event: KeyEvent) {
   if event.key == " " and event.target_is_self { press_key(event) }
   if event.key == "Escape" { game.pause() }
+
+  // If the focus moves while Space is down, its repeats would press the button that now has it.
+  if event.key == " " and event.repeat { event.prevent_default() }
 }
 
 pub fn key_up(event: KeyEvent) {
