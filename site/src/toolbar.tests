@@ -1,4 +1,4 @@
-import test_tabs { BrowserTab, becomes_true, css, open_blank_tab, wait }
+import test_tabs { BrowserTab, becomes_true, css, open_blank_tab, role, wait }
 import time { Date }
 import ./player { aim_and_release, choose_market, in_hand, open_game, scores, throw_all, thrown }
 import ./stalls
@@ -124,4 +124,14 @@ test "opening the help pauses a rush, and closing it gives Space back to the gam
   expect tab.count(css(".kinds li")) == 0 and thrown(tab) == "4"
   aim_and_release(tab, 1)
   expect thrown(tab) == "4 1"
+}
+
+test "going to the markets pauses a rush, and Space goes on with it" {
+  tab = open_rush()
+  aim_and_release(tab, 4)
+  tab.click(role(:button, "Markets"))
+  wait(5s)
+  expect thrown(tab) == "4"
+  aim_and_release(tab, 2)
+  expect thrown(tab) == "4 2"
 }
