@@ -135,3 +135,25 @@ test "going to the markets pauses a rush, and Space goes on with it" {
   aim_and_release(tab, 2)
   expect thrown(tab) == "4 2"
 }
+
+test "no button in the toolbar leaves a rush running out of sight, or takes Space from the game" {
+  set_time_limit(120s)
+  tab = open_rush()
+  tab.set_frame_rate(10)
+  for button in [".segmented", ".actions", ".extras"].flat_map(group => buttons_in(tab, group)) {
+    tab.click("Rush hour")
+    tab.click("Start over")
+    tab.press("space")
+    tab.click(button)
+    is_hidden = tab.count(role(:dialog)) > 0 or tab.bounding_box(css(".scene")).y < 0.0
+    wait(2500ms)
+    expect not is_hidden or thrown(tab) == "1"
+
+    if tab.count(role(:dialog)) > 0 { tab.click("Got it") }
+    expect tab.is_focused(css("#throw, #your-turn"))
+  }
+}
+
+fn buttons_in(tab: BrowserTab, group: Str) -> List<Text> {
+  List.filled_by(tab.count(css("{group} button")), n => css("{group} button:nth-child({n + 1})"))
+}
