@@ -21,7 +21,7 @@ pub view Toolbar() {
         <Icon name={icons.rotate_ccw}/>
       </Tool>
       <Tool label="Show me" on.click={game.watch_solution()}><Icon name={icons.eye}/></Tool>
-      <Tool label="Markets" on.click={Window.scroll_to("markets")}><Icon name={icons.store}/></Tool>
+      <Tool label="Markets" on.click={show_markets()}><Icon name={icons.store}/></Tool>
     </div>
     <div class="extras">
       <button
@@ -74,6 +74,12 @@ view Tool(label: Str, children: view(), ...button) {
 fn pause() {
   game.pause()
   game.focus_big_button()
+}
+
+// From the big button, Tab goes on to the first market.
+fn show_markets() {
+  pause()
+  Window.scroll_to("markets")
 }
 
 fn toggle_sound() {

@@ -157,3 +157,13 @@ test "no button in the toolbar leaves a rush running out of sight, or takes Spac
 fn buttons_in(tab: BrowserTab, group: Str) -> List<Text> {
   List.filled_by(tab.count(css("{group} button")), n => css("{group} button:nth-child({n + 1})"))
 }
+
+test "Markets brings the markets into view, and Tab then goes to the first" {
+  tab = open_game()
+  tab.press_in(role(:button, "Markets"), "enter")
+  wait(1s)
+  markets = tab.bounding_box(css("#markets"))
+  expect markets.y >= 0.0 and markets.y + markets.height <= 800.0
+  tab.press("tab")
+  expect tab.is_focused(css("#markets button", showing: "First Light"))
+}
