@@ -73,3 +73,14 @@ test "a receipt's button answers only to a key that went down after it appeared"
   tab.key_up(key)
   expect lines(tab) == [] and thrown(tab) == "" and tab.count(css(".aimed")) == 0
 }
+
+test "a streak that another tab has since beaten isn't called a new best" {
+  tab = open_game()
+  tab.set_frame_rate(10)
+  throw_all(tab, [4, 1])
+  perfect = `{"by_key":{"first-light/patient":{"throws":[4,1,1,3,1,2],"beat":7}}}`
+  tab.store(:local, "records", perfect)
+  throw_all(tab, [1, 1, 1, 1])
+  wait(2s)
+  expect scores(tab)[2] == "6" and lines(tab)[2] == "Longest streak 2"
+}
