@@ -27,6 +27,9 @@ pub live is_playing = @mode == :playing
 // A record is filed under the stall and the pace, so those have to be what's being played.
 tested claim if @is_playing { @round.market == @stall.market and @play.pace == @pace }
 
+// A round is only called a new best while nothing longer is on record.
+tested claim if @is_playing and @has_set_record { @round.best_streak().length == @best_streak }
+
 live saved = storage.slot("records", Records {}, from_text: records.from_text)
 
 // The round that holds the record for a stall, at the current pace.
