@@ -17,7 +17,9 @@ pub var all_stalls = stalls.all(today())
 pub var stall = stalls.first_light
 pub var pace = Pace.patient
 pub var play = demo.opening()
-pub var has_set_record = false
+
+// This round as it stood when it last beat the record.
+var offered: Round? = none
 
 // Most views read these and not `play`, so that they aren't drawn again on every frame.
 pub live round = @play.round
@@ -41,6 +43,7 @@ pub fn is_sold_out(place: Stall) -> Bool { best_at(place)?.is_sold_out() else fa
 
 pub live best = best_at(@stall)
 pub live best_streak = @best?.best_streak().length else 0
+pub live has_set_record = @offered is not none and @best == @offered
 
 // The stall after the current one, unless that's the last.
 pub live next_stall = @all_stalls.get((@all_stalls.find(@stall) else 0) + 1)
@@ -57,7 +60,7 @@ pub fn start(place: Stall) {
   @mode = :playing
   @stall = place
   @play = Play(place.market, @pace)
-  @has_set_record = false
+  @offered = none
   focus_big_button()
   Window.scroll("html", 0, 0)
 }
@@ -142,7 +145,7 @@ fn keep_record() {
   if @round.best_streak().length <= @best_streak { return }
   (key, latest) = (records.key(@stall.id, @pace), @round)
   @saved.change(it => it.offer(key, latest))
-  @has_set_record = @best == latest
+  @offered = latest
 }
 
 // A button that's let go in another window is never reported.
