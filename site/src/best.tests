@@ -85,3 +85,18 @@ test "the game goes on if nothing can be saved, and says so, and keeps the older
   expect tab.has_text(role(:alert), "couldn't be saved")
   expect tab.stored(:local, "records") == saved_text([harbor_record])
 }
+
+test "a market that was sold out while storage was full is saved when it's sold out again" {
+  set_time_limit(120s)
+  tab = open_game()
+  tab.set_frame_rate(10)
+  tab.set_storage_full(true)
+  throw_all(tab, [4, 1, 1, 3, 1, 2])
+  wait(1s)
+  tab.set_storage_full(false)
+  tab.click("Play again")
+  throw_all(tab, [4, 1, 1, 3, 1, 2])
+  wait(1s)
+  tab.reload()
+  expect card_records(tab)[0] == "Sold out"
+}
