@@ -1,5 +1,5 @@
 import test_tabs { BrowserTab, css, role, wait }
-import ./player { open_game, scores, throw_all }
+import ./player { choose_market, open_game, scores, throw_all }
 
 with test_tabs
 
@@ -99,4 +99,31 @@ test "a market that was sold out while storage was full is saved when it's sold 
   wait(1s)
   tab.reload()
   expect card_records(tab)[0] == "Sold out"
+}
+
+test "once storage works again, finishing any round saves every record that's on show" {
+  set_time_limit(120s)
+  tab = open_game()
+  tab.set_frame_rate(10)
+  tab.set_storage_full(true)
+  choose_market(tab, "Harbor Steps")
+  throw_all(tab, [4, 4, 1])
+  choose_market(tab, "First Light")
+  throw_all(tab, [4, 1, 1, 3, 2, 2])
+  wait(1s)
+
+  // The next round is better, as good, worse, or has no sales.
+  (throws, record) = each(
+    ([4, 1, 1, 3, 1, 2], "Sold out"),
+    ([4, 1, 1, 3, 2, 2], "Best streak 3"),
+    ([4, 1, 1, 1, 1, 1], "Best streak 3"),
+    ([1, 2, 2, 2, 1, 1], "Best streak 3"),
+  )
+  tab.set_storage_full(false)
+  tab.click("Play again")
+  throw_all(tab, throws)
+  wait(2s)
+  expect tab.count(role(:alert)) == 0
+  tab.reload()
+  expect card_records(tab) == [record, "Best streak 1", "No streak yet"]
 }
