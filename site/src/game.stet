@@ -140,12 +140,16 @@ fn advance_round(elapsed_ms: Int) {
   if @round.beat > beat { keep_record() }
 }
 
-// A record is saved as soon as it's set, so it counts even if the round is never finished.
+// A record is saved as soon as it's set, so it counts even if the round is never finished. If a
+// save has failed, it's tried again at the end of each round.
 fn keep_record() {
-  if @round.best_streak().length <= @best_streak { return }
+  is_record = @round.best_streak().length > @best_streak
+  is_retry = @saved.has_failed and @round.is_over()
+  if not (is_record or is_retry) { return }
+
   (key, latest) = (records.key(@stall.id, @pace), @round)
   @saved.change(it => it.offer(key, latest))
-  @offered = latest
+  if is_record { @offered = latest }
 }
 
 // A button that's let go in another window is never reported.
