@@ -2,7 +2,6 @@
 import ./market { Market, Recipe, top_height }
 import ./pace { Millis, Pace }
 import ./play { Play, longest_frame_ms }
-import ./round { Round }
 
 // The page opens on this one. It isn't among the stalls, so it gives nothing away.
 const showpiece =
@@ -17,6 +16,7 @@ pub fn opening() -> Play {
 
 pub fn advance(edit play: Play, elapsed_ms: Millis) {
   claim if is_on_course(old play) { is_on_course(play) }
+  claim play.pace == old play.pace
   claim if elapsed_ms > 0 and not old play.round.is_over() { is_further_on(play, old play) }
 
   play.advance(elapsed_ms)
@@ -54,11 +54,12 @@ pub type Frames = List<Millis> where it.size > 0 and it.all(gap_ms => gap_ms > 0
 
 // Every market can be sold out with the button, at either pace, however the frames come. The page
 // doesn't call this, which is here for its claims.
-pub fn play_through(market: Market, pace: Pace, frames: Frames) -> Round {
+pub fn play_through(market: Market, pace: Pace, frames: Frames) -> Play {
   claim terminates
   claim never panics
-  claim identical(result.market, market) and result.is_over()
-  claim result.is_run(0, market.tickets.size)
+  claim identical(result.round.market, market) and result.pace == pace
+  claim result.round.is_over() and result.round.is_run(0, market.tickets.size)
+  claim Play.pause never called
 
   // With so few heights, no beat or hold is as long as time_left allows for.
   proof pigeonhole_in_range(market.heights, height => height, 1, top_height + 1)
@@ -66,7 +67,7 @@ pub fn play_through(market: Market, pace: Pace, frames: Frames) -> Round {
 
   var play = Play(market, pace), frame = 0
   while not play.round.is_over() {
-    invariant is_on_course(play) and identical(play.round.market, market)
+    invariant is_on_course(play) and identical(play.round.market, market) and play.pace == pace
     decreases (
       market.ice.size + top_height - play.round.beat,
       market.ice.size - play.round.throws.size,
@@ -77,7 +78,7 @@ pub fn play_through(market: Market, pace: Pace, frames: Frames) -> Round {
     frame = (frame + 1) % frames.size
   }
 
-  play.round
+  play
 }
 
 spec fn is_further_on(after: Play, before: Play) -> Bool {

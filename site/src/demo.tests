@@ -17,5 +17,5 @@ test "at either pace and any frame rate, the fishmonger serves everyone" (
 
 test "uneven frames don't put him off" (date: Date, stall: u8, pace: Pace, gaps: [FrameMs; 3]) {
   market = stalls.all(date)[stall % 8].market
-  expect play_through(market, pace, [gaps[0], gaps[1], gaps[2]]).throws == market.solution
+  expect play_through(market, pace, [gaps[0], gaps[1], gaps[2]]).round.throws == market.solution
 }
