@@ -90,7 +90,7 @@ fn hold_hint() -> Str {
   if game.play.aim_progress() < 1.0 { "Let go to throw" } else { "Too far? Esc or slide off" }
 }
 
-// What's keeping the button down. Nothing else can end its hold.
+// What's keeping the button down. Letting go of any other key or pointer does nothing.
 type Holder =
   | key(Text)
   | pointer(Contact)
