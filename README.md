@@ -11,6 +11,24 @@ It's written in Stet, whose pages are experimental. It has been tried only in Ch
     stet prove          # proves the claims
     stet release        # writes the site to site/dist
 
+## Questions for the owner
+
+The brief doesn't settle these. Each says what the page does today.
+
+1. **Should the advice name a ticket?** After throws of 4, 4 and 1 at Harbor Steps, it says to hold
+   "until the Sockeye ticket lights up". The first to light is already stamped "Coming", and letting
+   go there drops both fish. It could give the free ticket's number instead.
+2. **Should the pace be remembered?** A reload goes back to Take your time, so someone who only plays
+   Rush hour sees "No streak yet" until they switch.
+3. **Should a double click on Your turn be forgiven?** Its second click lands on the big button, and
+   throws the first fish at the lowest height.
+4. **Should past days' records be shown?** They stay in storage, but can't be reached the next day.
+5. **Do records need safer storage?** Of two tabs that save in the same instant, one may lose its
+   record, and a browser that's killed can lose its last minute of saves. `storage.records` would
+   guard against both, but people's records would have to be moved to it.
+6. **Should the page say when it can't read the records at all?** It starts them afresh without a
+   word. It could say so, or rescue the whole records from text that's cut short.
+
 ## How to play
 
 Hold the big button or Space. The light moves along the tickets as you hold, and you let go when it's
@@ -40,10 +58,14 @@ Where the brief was silent:
 - A drop loses every fish on that beat, even one that was right. A fish that isn't sold is gone.
 - A fish leaves only on a beat. Pressing again before then starts its aim over. In a rush, a fish
   that hasn't been aimed goes at the lowest height, and one that's still held goes as it is.
-- Pausing gives up a hold, but a fish that has been let go still leaves on its beat.
+- A hold goes on until the key, mouse or finger that's keeping it lets go. One that a click started
+  can be ended with any of them.
+- Escape, the help, Markets and leaving the tab all pause. Pausing gives up a hold, but a fish that
+  has been let go still leaves on its beat. While a tooltip shows, Escape only closes that.
 - A gap between frames counts as a tenth of a second at most, so a stall slows the game down.
 - A streak is saved as soon as it beats the record, even if the round is never finished. A tie keeps
-  the earlier chart. The fishmonger's own rounds don't count.
+  the earlier chart. The fishmonger's own rounds don't count. If a save fails, the page says so, and
+  tries again at the end of each round.
 - A saved record that's damaged is ignored, and the others are kept. If the saved text isn't a set of
   records at all, as when it's cut short, they start afresh, and the next save copies that text to
   "records.unread" in the browser's storage.
@@ -81,9 +103,9 @@ drawn from their answers. Apart from the fishmonger's, they say nothing of a cal
   ice has the same fish as its tickets.
 - Every market that can be made, including each day's, has a solution that uses only its own heights,
   and those throws sell every ticket.
-- Every market can be sold out with the button, at either pace. The fishmonger only presses and lets
-  go, and however long or uneven the frames are, he finishes and serves everyone. He reacts within a
-  frame, so a player who stops to think is only tested.
+- Every market can be sold out with the button, at either pace and without pausing. However long or
+  uneven the frames are, the fishmonger finishes and serves everyone. He reacts within a frame, so a
+  player who stops to think is only tested.
 
 **Time and the button** (pace.stet, play.stet)
 
@@ -113,7 +135,10 @@ The compiler also checks that the page's code saves only through `game.keep_reco
 ## What's only tested
 
 - That the page passes on the keys, the pointer, touch and the browser's frames, and pauses when it
-  should. Two markets are played through in Rush hour on the page.
+  should. Each input is tried after each kind of false start, and against the others. Two markets are
+  played through in Rush hour on the page.
+- Switches and voice control. The tests send the events that Chromium does for them, and nobody has
+  tried a real device.
 - That a player who stops to think for almost a second, and holds by the clock, can sell out the seven
   markets and four daily ones in a rush. That a round can be finished after any presses at all.
 - That the ice really is out of order, for the seven markets and three years of daily ones, and that
@@ -122,9 +147,9 @@ The compiler also checks that the page's code saves only through `game.keep_reco
   charts and the receipt, and check the layout at five sizes. The notes are checked through a fake
   speaker, and nobody has listened to the real ones.
 - When a round is offered to the records, and that the fishmonger's aren't. That it's filed under the
-  stall and the pace being played is a `tested claim`, tried after each event of the page tests.
+  stall and the pace being played, and that a "New best" holds the record, are `tested claim`s, tried
+  after each event of the page tests.
 - Saving, including reloads, two tabs and full storage, and that a damaged record spares the others.
-  A browser has no lock on this storage, so of two tabs that save in the same instant, one may lose.
 
 ## What's checked at run time
 
