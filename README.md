@@ -11,24 +11,6 @@ It's written in Stet, whose pages are experimental. It has been tried only in Ch
     stet prove          # proves the claims
     stet release        # writes the site to site/dist
 
-## Questions for the owner
-
-The brief doesn't settle these. Each says what the page does today.
-
-1. **Should the advice name a ticket?** After throws of 4, 4 and 1 at Harbor Steps, it says to hold
-   "until the Sockeye ticket lights up". The first to light is already stamped "Coming", and letting
-   go there drops both fish. It could give the free ticket's number instead.
-2. **Should the pace be remembered?** A reload goes back to Take your time, so someone who only plays
-   Rush hour sees "No streak yet" until they switch.
-3. **Should a double click on Your turn be forgiven?** Its second click lands on the big button, and
-   throws the first fish at the lowest height.
-4. **Should past days' records be shown?** They stay in storage, but can't be reached the next day.
-5. **Do records need safer storage?** Of two tabs that save in the same instant, one may lose its
-   record, and a browser that's killed can lose its last minute of saves. `storage.records` would
-   guard against both, but people's records would have to be moved to it.
-6. **Should the page say when it can't read the records at all?** It starts them afresh without a
-   word. It could say so, or rescue the whole records from text that's cut short.
-
 ## How to play
 
 Hold the big button or Space. The light moves along the tickets as you hold, and you let go when it's
@@ -62,14 +44,22 @@ Where the brief was silent:
   can be ended with any of them.
 - Escape, the help, Markets and leaving the tab all pause. Pausing gives up a hold, but a fish that
   has been let go still leaves on its beat. While a tooltip shows, Escape only closes that.
+- Once the ice is empty, the big button says "All thrown", on screen and to a screen reader.
+- The page opens at the pace that was last chosen in this browser, or at Take your time if none can be
+  read. Your turn offers the first market that isn't sold out at that pace. A choice that can't be
+  saved holds for this visit, with no warning, and a choice never changes a tab that's already open.
 - A gap between frames counts as a tenth of a second at most, so a stall slows the game down.
 - A streak is saved as soon as it beats the record, even if the round is never finished. A tie keeps
   the earlier chart. The fishmonger's own rounds don't count. If a save fails, the page says so, and
   tries again at the end of each round.
 - A saved record that's damaged is ignored, and the others are kept. If the saved text isn't a set of
   records at all, as when it's cut short, they start afresh, and the next save copies that text to
-  "records.unread" in the browser's storage.
-- The day's market goes by the device's date when the page was opened.
+  "records.unread" in the browser's storage. The Best streak panel says so until a new streak has been
+  saved. Nothing is rescued from the text.
+- Records stay in the browser's local storage, which has two limits. Of two tabs that save in the same
+  instant, one may lose its record, and a browser that's killed can lose its last minute of saves.
+- The day's market goes by the device's date when the page was opened. Past days' records stay in
+  storage, but aren't shown.
 
 ## What's proved
 
