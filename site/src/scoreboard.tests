@@ -1,5 +1,5 @@
-import test_tabs { BrowserTab, css, wait }
-import ./player { aim_and_release, choose_market, open_game, scores, throw_all }
+import test_tabs { BrowserTab, becomes_true, css, wait }
+import ./player { aim_and_release, choose_market, open_game, scores, throw_all, thrown }
 
 with test_tabs
 
@@ -42,5 +42,20 @@ test "the advice follows the fish in hand, and leaves out a ticket that's taken"
 
   choose_market(tab, "Harbor Steps")
   throw_all(tab, [4, 4, 1, 4])
+  expect advice(tab) == "This King has a choice of tickets. See what's next."
+}
+
+test "the advice names the free ticket, when an earlier one of its kind has a fish coming" {
+  tab = open_game()
+  choose_market(tab, "Harbor Steps")
+  throw_all(tab, [4, 4, 1])
+  expect advice(tab) == "Hold until Sockeye No. 5 lights up, then let go."
+
+  tab.key_down("space")
+  expect becomes_true(3s, () => tab.texts(css(".ticket.aimed")) == ["No. 5 Sockeye"])
+  tab.key_up("space")
+  expect thrown(tab) == "4 4 1 4"
+  expect tab.texts(css(".ticket", showing: "Sockeye"))[..2]
+    == ["No. 3 Sockeye Coming", "No. 5 Sockeye Coming"]
   expect advice(tab) == "This King has a choice of tickets. See what's next."
 }
