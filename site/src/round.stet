@@ -283,6 +283,26 @@ pub fn Round.fitting_heights(self) -> List<Height> {
   })
 }
 
+// Whether the fish in hand is this ticket's kind, and can reach it, and no other is coming to it.
+pub spec fn Round.can_serve(self, ticket: Int) -> Bool {
+  (fish, beat) = (@throws.size, @market.opening + ticket)
+  fish < @market.ice.size
+    and 0 <= ticket < @market.tickets.size
+    and @market.ice[fish] == @market.tickets[ticket]
+    and (any height in @market.heights { fish + height == beat })
+    and @is_free(beat)
+}
+
+// A fish that's thrown to such a ticket is sold, unless a later one is thrown onto its beat.
+pub proof fn a_free_ticket_is_a_sale(before: Round, ticket: Int, after: Round) {
+  spec fish = before.throws.size
+  spec beat = before.market.opening + ticket
+  require before.can_serve(ticket) and identical(before.market, after.market)
+  require after.lands(fish, beat) and after.throws[..fish] == before.throws
+  require every later in fish + 1..after.throws.size { not after.lands(later, beat) }
+  claim after.outcome(beat) == :sale(fish)
+}
+
 // Every market can be won: a round that follows its solution sells every ticket.
 pub proof fn solution_sells_every_ticket(round: Round, ticket: Int) {
   require round.throws == round.market.solution

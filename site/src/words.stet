@@ -31,6 +31,13 @@ pub fn report(round: Round) -> Text {
 
 // What to do with the fish in hand. It doesn't say which of several tickets is the right one.
 pub fn advice(round: Round) -> Text {
+  // Advice to hold gives a ticket's kind and number, and that ticket is good for the fish in hand.
+  claim if result.starts_with("Hold") {
+    any ticket, wanted in round.market.tickets {
+      result.starts_with("Hold until {wanted.label} No. {ticket + 1} ") and round.can_serve(ticket)
+    }
+  }
+
   kind = round.in_hand() else return ""
   match round.fitting_heights() {
     [] => "No free {kind.label} ticket is in reach, so avoid a clash."
