@@ -38,6 +38,8 @@ Where the brief was silent:
 - The next ticket is that of the customer whose beat it is. A customer who's missed leaves, so one
   mistake ends a streak but doesn't spoil the rest of the market.
 - A drop loses every fish on that beat, even one that was right. A fish that isn't sold is gone.
+- When just one free ticket of the right kind is in reach, and it takes more than a tap, the advice
+  gives its number. It never says which of several is right.
 - A fish leaves only on a beat. Pressing again before then starts its aim over. In a rush, a fish
   that hasn't been aimed goes at the lowest height, and one that's still held goes as it is.
 - A hold goes on until the key, mouse or finger that's keeping it lets go. One that a click started
@@ -67,7 +69,7 @@ These hold for every market and every series of throws, presses and frames. They
 own files, and stop where the page takes over: no proof covers which of them a click calls, or what's
 drawn from their answers. Apart from the fishmonger's, they say nothing of a call that panics.
 
-**Beats and sales** (round.stet)
+**Beats and sales** (round.stet, words.stet)
 
 - Each throw uses one of the market's heights, and a fish that's thrown to height *h* comes down
   exactly *h* beats later.
@@ -77,6 +79,9 @@ drawn from their answers. Apart from the fishmonger's, they say nothing of a cal
 - A round is over exactly when every fish has been thrown and has come down, and every ticket has
   been called.
 - The heights that the advice goes by are just those that reach a free ticket of the right kind.
+- Advice to hold names a ticket that's in reach, is the fish's kind, and has nothing coming to it. A
+  fish that's thrown to it is sold, unless a later one is thrown onto its beat. That the rail lights
+  the ticket with that number is only tested.
 
 **The scores** (round.stet, streak.stet)
 

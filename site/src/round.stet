@@ -297,9 +297,11 @@ pub spec fn Round.can_serve(self, ticket: Int) -> Bool {
 pub proof fn a_free_ticket_is_a_sale(before: Round, ticket: Int, after: Round) {
   spec fish = before.throws.size
   spec beat = before.market.opening + ticket
+
   require before.can_serve(ticket) and identical(before.market, after.market)
   require after.lands(fish, beat) and after.throws[..fish] == before.throws
   require every later in fish + 1..after.throws.size { not after.lands(later, beat) }
+
   claim after.outcome(beat) == :sale(fish)
 }
 

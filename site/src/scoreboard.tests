@@ -34,7 +34,7 @@ test "each other kind of miss is explained" {
 
 test "the advice follows the fish in hand, and leaves out a ticket that's taken" {
   tab = open_game()
-  expect advice(tab) == "Hold until the Sockeye ticket lights up, then let go."
+  expect advice(tab) == "Hold until Sockeye No. 3 lights up, then let go."
   throw_all(tab, [2])
   expect advice(tab) == "No free King ticket is in reach, so avoid a clash."
   throw_all(tab, [4])

@@ -31,6 +31,9 @@ pub fn report(round: Round) -> Text {
 
 // What to do with the fish in hand. It doesn't say which of several tickets is the right one.
 pub fn advice(round: Round) -> Text {
+  claim result.starts_with("Hold")
+    == (round.fitting_heights() is [only] and only > round.market.heights[0])
+
   // Advice to hold gives a ticket's kind and number, and that ticket is good for the fish in hand.
   claim if result.starts_with("Hold") {
     any ticket, wanted in round.market.tickets {
@@ -42,7 +45,10 @@ pub fn advice(round: Round) -> Text {
   match round.fitting_heights() {
     [] => "No free {kind.label} ticket is in reach, so avoid a clash."
     [height] if height == round.market.heights[0] => "A quick tap is enough for this {kind.label}."
-    [_] => "Hold until the {kind.label} ticket lights up, then let go."
+    [height] => {
+      number = round.throws.size + height - round.market.opening + 1
+      "Hold until {kind.label} No. {number} lights up, then let go."
+    }
     else => "This {kind.label} has a choice of tickets. See what's next."
   }
 }

@@ -3,6 +3,14 @@ import ./market { Height }
 import ./samples { played }
 import ./stalls
 
+test "the advice gives a ticket's number only when there's one to hold for" {
+  first_light = stalls.first_light.market
+  ferry_dock = stalls.all(Date { year: 2027, month: 3, day: 1 })[5].market
+  expect advice(played(ferry_dock, [7, 4, 4, 1])) == "Hold until Pink No. 8 lights up, then let go."
+  expect advice(played(first_light, [])) == "Hold until Sockeye No. 3 lights up, then let go."
+  expect advice(played(first_light, [4])) == "A quick tap is enough for this King."
+}
+
 // The height at which someone who's told to hold lets go: the first whose ticket fits the words.
 fn height_heard(round: Round, sentence: Str) -> Height? {
   round.market.heights.first_where(height => {
