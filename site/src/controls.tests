@@ -209,3 +209,28 @@ test "at each edge of the button, a pointer that stays throws, and one that slid
     tab.click("Start over")
   }
 }
+
+// Opens the page at the fishmonger's show, with this pace on.
+fn open_show(pace: Str) -> BrowserTab {
+  tab = open_quiet_game()
+  tab.click(pace)
+  tab.click("Show me")
+  tab
+}
+
+fn press_mouse(tab: BrowserTab, time: Duration) {
+  tab.pointer_down()
+  wait(time)
+  tab.pointer_up()
+}
+
+test "a double click on Your turn starts the market, and throws nothing" {
+  tab = open_show(each("Take your time", "Rush hour"))
+  tab.hover("Your turn")
+  press_mouse(tab, 60ms)
+  wait(100ms)
+  press_mouse(tab, 60ms)
+  wait(5s)
+  expect tab.texts(css(".scoreboard h2")) == ["First Light"] and tab.is_visible(throw_button)
+  expect is_left_with(tab, "")
+}
