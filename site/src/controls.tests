@@ -1,6 +1,6 @@
 // The ways to hold the button, and how they get along.
-import test_tabs { BrowserTab, css, wait }
-import ./player { open_game, throw_button, thrown }
+import test_tabs { BrowserTab, css, role, wait }
+import ./player { choose_market, open_game, throw_button, thrown }
 
 with test_tabs
 
@@ -233,4 +233,77 @@ test "a double click on Your turn starts the market, and throws nothing" {
   wait(5s)
   expect tab.texts(css(".scoreboard h2")) == ["First Light"] and tab.is_visible(throw_button)
   expect is_left_with(tab, "")
+}
+
+test "a double click on a market's card throws nothing, though the big button scrolls under it" {
+  set_time_limit(120s)
+  tab = open_quiet_game()
+  (width, height) = each((1280, 800), (360, 680))
+  tab.resize(width, height)
+  button = tab.bounding_box(throw_button)
+  tab.click(role(:button, "Markets"))
+  cards = tab.bounding_boxes(css("#markets button"))
+  expect cards.any(card => card.overlaps(button))
+  for index, card in cards {
+    if not card.overlaps(button) { continue }
+
+    // This is the middle of the part of the card that the big button will cover.
+    x = (max(card.x, button.x) + min(card.x + card.width, button.x + button.width)) / 2.0
+    y = (max(card.y, button.y) + min(card.y + card.height, button.y + button.height)) / 2.0
+    tab.point_at(css("#markets li:nth-child({index + 1}) button"), x - card.x, y - card.y)
+    press_mouse(tab, 60ms)
+    wait(100ms)
+    press_mouse(tab, 60ms)
+    expect tab.is_focused(throw_button) and is_left_with(tab, "")
+    wait(1s)
+    tab.click(role(:button, "Markets"))
+  }
+}
+
+test "a mouse or a finger throws only if it's let go over half a second after Your turn" {
+  set_time_limit(120s)
+  tab = open_show(each("Take your time", "Rush hour"))
+  input = each(Input.mouse, :finger)
+  for (delay, hold, throws) in [
+    (0ms, 0ms, ""),
+    (100ms, 60ms, ""),
+    (10ms, 480ms, ""),
+    (450ms, 60ms, "1"),
+    (200ms, 1400ms, "4"),
+    (1s, 0ms, "1"),
+  ] {
+    if input == :finger { tab.tap("Your turn") } else { tab.click("Your turn") }
+    wait(delay)
+    begin_hold(tab, input)
+    wait(hold)
+    end_hold(tab, input)
+    expect is_left_with(tab, throws)
+    if throws == "" { expect tab.count(css(".fuse")) == 0 }
+    tab.click("Show me")
+  }
+}
+
+test "keys and switches throw straight after Your turn" {
+  set_time_limit(120s)
+  tab = open_show("Take your time")
+  for input in [Input.space, :enter, :bare_click, :assistive_click] {
+    tab.click("Your turn")
+    begin_hold(tab, input)
+    wait(300ms)
+    end_hold(tab, input)
+    expect is_left_with(tab, "1")
+    tab.click("Show me")
+  }
+}
+
+test "a tap that can't be part of a double click throws straight after a round starts" {
+  tab = open_show("Take your time")
+  tab.press_in("Your turn", "enter")
+  tab.click(throw_button)
+  expect is_left_with(tab, "1")
+
+  // This card is at the far side of the window from the big button.
+  choose_market(tab, "First Light")
+  tab.click(throw_button)
+  expect is_left_with(tab, "1")
 }
