@@ -44,6 +44,10 @@ Where the brief was silent:
   that hasn't been aimed goes at the lowest height, and one that's still held goes as it is.
 - A hold goes on until the key, mouse or finger that's keeping it lets go. One that a click started
   can be ended with any of them.
+- A double click doesn't throw. A mouse or finger press on the big button that's over within half a
+  second of a click on Your turn throws nothing, and a rush goes on waiting. The same goes for a press
+  on the spot where a market's card was just clicked. One that's held past the half second counts from
+  when it began. Keys and switches don't wait.
 - Escape, the help, Markets and leaving the tab all pause. Pausing gives up a hold, but a fish that
   has been let go still leaves on its beat. While a tooltip shows, Escape only closes that.
 - Once the ice is empty, the big button says "All thrown", on screen and to a screen reader.
@@ -130,8 +134,8 @@ The compiler also checks that the page's code saves only through `game.keep_reco
 ## What's only tested
 
 - That the page passes on the keys, the pointer, touch and the browser's frames, and pauses when it
-  should. Each input is tried after each kind of false start, and against the others. Two markets are
-  played through in Rush hour on the page.
+  should. Each input is tried after each kind of false start, and against the others. Presses are tried
+  on each side of a double click's half second. Two markets are played through in Rush hour on the page.
 - Switches and voice control. The tests send the events that Chromium does for them, and nobody has
   tried a real device.
 - That a player who stops to think for almost a second, and holds by the clock, can sell out the seven

@@ -2,6 +2,7 @@
 import ./fish { FishPicture }
 import ./game
 import ./rail { Rail }
+import ./stalls { Stall }
 
 pub view Controls() {
   <section class="controls" aria-label="Controls">
@@ -36,7 +37,12 @@ view Hand() {
 }
 
 view YourTurnButton() {
-  <button id="your-turn" class="throw" aria-label="Your turn" on.click={game.start(game.stall)}>
+  <button
+    id="your-turn"
+    class="throw"
+    aria-label="Your turn"
+    on.click={start_by_click(game.stall, :your_turn, event)}
+  >
     <b>"Your turn"</b>
     <small>"Play {game.stall.name}"</small>
   </button>
@@ -103,12 +109,22 @@ fn press(by: Holder) {
   game.press()
 }
 
-// How a pointer went down on the button.
-type Contact { id: Int, client_x: F64, client_y: F64, is_weightless: Bool }
+// A place in the window, in pixels.
+type Spot { x: F64, y: F64 }
+
+fn Spot.new(event: PointerEvent) -> Spot { Spot { x: event.client_x, y: event.client_y } }
+
+fn Spot.distance_to(self, event: PointerEvent) -> F64 {
+  max((event.client_x - @x).abs(), (event.client_y - @y).abs())
+}
+
+// How a pointer went down on the button, and how long that had been held by then.
+type Contact { id: Int, spot: Spot, is_weightless: Bool, held_ms: Int }
 
 fn Contact.new(down: PointerEvent) -> Contact {
   is_weightless = down.pressure == 0.0 and not down.touch
-  Contact { id: down.id, client_x: down.client_x, client_y: down.client_y, is_weightless }
+  held_ms = if game.play.grip is :holding(so_far) { so_far } else { 0 }
+  Contact { id: down.id, spot: Spot(down), is_weightless, held_ms }
 }
 
 // It's none unless this event's pointer is the holder.
@@ -120,12 +136,14 @@ fn lift_pointer(event: PointerEvent) {
   contact = holding_contact(event) else return
 
   // Chromium passes on a switch's click as a press that has no pressure and takes no time.
-  if contact.is_weightless and game.play.grip == :holding(0) {
+  is_switch = contact.is_weightless and game.play.grip == :holding(contact.held_ms)
+  if is_switch and contact.held_ms == 0 {
     @holder = :nobody
-    return
+  } else if has_slid_off(contact, event) or (ends_double_click(event) and not is_switch) {
+    game.cancel()
+  } else {
+    game.release()
   }
-
-  if has_slid_off(contact, event) { game.cancel() } else { game.release() }
 }
 
 // A hand that means to keep still may wander this many pixels.
@@ -134,8 +152,35 @@ const wobble = 6.0
 // The button sinks when it's held, so being outside it doesn't show that the pointer has moved.
 fn has_slid_off(contact: Contact, up: PointerEvent) -> Bool {
   is_inside = 0.0 <= up.x <= up.width and 0.0 <= up.y <= up.height
-  moved = max((up.client_x - contact.client_x).abs(), (up.client_y - contact.client_y).abs())
-  moved > wobble and not is_inside
+  contact.spot.distance_to(up) > wobble and not is_inside
+}
+
+// These start a round and bring the big button under the pointer, where a second click would throw.
+// Your turn gives it its place, and a market's card scrolls the page back to it.
+pub type Starter = your_turn | card
+
+type FirstClick { starter: Starter, spot: Spot, time_stamp: F64 }
+
+var first_click: FirstClick? = none
+
+pub fn start_by_click(stall: Stall, starter: Starter, click: PointerEvent) {
+  // A key that presses a button sends a click too, with a count of 0.
+  if click.click_count > 0 {
+    @first_click = FirstClick { starter, spot: Spot(click), time_stamp: click.time_stamp }
+  }
+
+  game.start(stall)
+}
+
+const double_click_ms = 500.0
+
+// The two taps of a double tap may be this many pixels apart.
+const fingertip = 48.0
+
+fn ends_double_click(up: PointerEvent) -> Bool {
+  first = @first_click else return false
+  up.time_stamp - first.time_stamp <= double_click_ms
+    and (first.starter == :your_turn or first.spot.distance_to(up) <= fingertip)
 }
 
 // A switch or a voice command can click but can't hold, so one click starts and another throws.

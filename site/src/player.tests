@@ -8,6 +8,9 @@ pub fn open_game() -> BrowserTab {
   tab = open_tab("/")
   tab.set_frame_rate(30)
   tab.click("Your turn")
+
+  // Any sooner, and a tap would be taken for the rest of a double click.
+  wait(600ms)
   tab
 }
 
