@@ -128,8 +128,8 @@ drawn from their answers. Apart from the fishmonger's, they say nothing of a cal
   nothing, and no other record is ever touched. No two stalls' ids or paces share a key.
 - Records that are written as text read back the same.
 
-The compiler also checks that the page's code saves only through `game.keep_record` and
-`sound.toggle`. (app.stet)
+The compiler also checks that the page's code saves only through `game.keep_record`,
+`game.remember_pace` and `sound.toggle`. (app.stet)
 
 ## What's only tested
 
@@ -149,6 +149,7 @@ The compiler also checks that the page's code saves only through `game.keep_reco
   stall and the pace being played, and that a "New best" holds the record, are `tested claim`s, tried
   after each event of the page tests.
 - Saving, including reloads, two tabs and full storage, and that a damaged record spares the others.
+- That the pace is remembered, and that choosing it leaves other tabs and the records alone.
 
 ## What's checked at run time
 

@@ -13,7 +13,7 @@ import ./toolbar { Toolbar }
 with Speaker = WebSpeaker {}
 
 // No other handler or task can write over what's saved.
-claim never uses Storage.set except [game.keep_record, sound.toggle]
+claim never uses Storage.set except [game.keep_record, game.remember_pace, sound.toggle]
 
 view Page() {
   <main class="dark" on.keydown={controls.key_down(event)} on.keyup={controls.key_up(event)}>

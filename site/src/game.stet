@@ -12,10 +12,13 @@ import ./stalls { Stall }
 // market is done.
 pub type Mode = welcome | watching | playing
 
+// It's read only as the page opens, so another tab's choice can't change a round that's under way.
+live last_chosen_pace = storage.slot("pace", Pace.patient, shows_notice: false)
+
 pub var mode = Mode.welcome
 pub var all_stalls = stalls.all(today())
 pub var stall = stalls.first_light
-pub var pace = Pace.patient
+pub var pace = @last_chosen_pace.value
 pub var play = demo.opening()
 
 // This round as it stood when it last beat the record.
@@ -67,6 +70,8 @@ pub fn start(place: Stall) {
 
 // A round is played at one pace throughout, so changing it starts over.
 pub fn set_pace(new_pace: Pace) {
+  // Even if this tab is already at that pace, another may have saved a different one.
+  remember_pace(new_pace)
   if new_pace == @pace {
     focus_big_button()
   } else {
@@ -74,6 +79,8 @@ pub fn set_pace(new_pace: Pace) {
     start(@stall)
   }
 }
+
+fn remember_pace(chosen: Pace) { @last_chosen_pace.set(chosen) }
 
 pub fn watch_solution() {
   @mode = :watching

@@ -1,6 +1,6 @@
-// Who's playing: the fishmonger or the player.
-import test_tabs { css, open_blank_tab, open_tab, wait }
-import ./player { in_hand, open_game, scores, throw_all }
+// Who's playing, the fishmonger or the player, and at which pace.
+import test_tabs { BrowserTab, becomes_true, css, open_blank_tab, open_tab, role, wait }
+import ./player { aim_and_release, in_hand, open_game, scores, throw_all, thrown }
 
 with test_tabs
 
@@ -49,4 +49,111 @@ test "taking over just as a showing ends isn't undone by the next showing" {
   throw_all(tab, [4, 1])
   wait(3s)
   expect in_hand(tab) == ["Masu"] and scores(tab) == ["1/6", "1", "1"]
+}
+
+fn pace_on(tab: BrowserTab) -> Text { tab.texts(css(`.segmented [aria-pressed="true"]`)).join(" ") }
+fn first_record(tab: BrowserTab) -> Text { tab.texts(css("#markets .record"))[0] }
+
+test "a reload keeps Rush hour and shows its records, and a damaged pace loses none of them" {
+  set_time_limit(120s)
+  tab = open_game()
+  expect pace_on(tab) == "Take your time"
+  tab.set_frame_rate(20)
+  tab.click("Rush hour")
+  for height in [4, 1, 1, 3, 1, 2] {
+    expect becomes_true(3s, () => tab.is_visible("Longer is higher"))
+    aim_and_release(tab, height)
+  }
+
+  expect becomes_true(5s, () => tab.is_visible("Sold out!"))
+  tab.reload()
+  expect pace_on(tab) == "Rush hour" and first_record(tab) == "Sold out"
+  expect tab.is_visible("Play Harbor Steps")
+
+  for damaged in ["", `"rus`, `"sprint"`, "7"] {
+    tab.store(:local, "pace", damaged)
+    tab.reload()
+    expect pace_on(tab) == "Take your time" and first_record(tab) == "No streak yet"
+    expect tab.is_visible("Play First Light")
+    tab.click("Rush hour")
+    expect first_record(tab) == "Sold out" and tab.texts(css("#best strong")) == ["All 6 in a row"]
+  }
+}
+
+// The scores after each second of the show.
+fn watch_opening(tab: BrowserTab) -> List<Text> {
+  tab.set_frame_rate(10)
+  var seen = List<Text>()
+  for _ in 0..4 {
+    wait(1s)
+    seen.push(scores(tab).join(" "))
+  }
+
+  seen
+}
+
+test "the opening show is the same at a remembered pace, and Your turn then starts a rush" {
+  tab = open_tab("/")
+  usual = watch_opening(tab)
+  tab.click("Rush hour")
+  tab.reload()
+  expect watch_opening(tab) == usual
+
+  tab.click("Your turn")
+  tab.press("space")
+  wait(2500ms)
+  expect thrown(tab) == "1 1"
+}
+
+test "choosing a pace leaves another tab's round alone, and its streak is filed as it was played" {
+  set_time_limit(120s)
+  first = open_game()
+  throw_all(first, [4, 1, 1])
+  second = open_game()
+  second.click("Rush hour")
+  wait(3s)
+  expect pace_on(first) == "Take your time" and thrown(first) == "4 1 1"
+
+  throw_all(first, [3, 1, 2])
+  wait(1s)
+  expect first.is_visible("Sold out!") and scores(first) == ["6/6", "6", "6"]
+  expect pace_on(second) == "Rush hour" and first_record(second) == "No streak yet"
+  expect first.stored(:local, "records")
+    == `{"by_key":{"first-light/patient":{"throws":[4,1,1,3,1,2],"beat":7}}}`
+
+  first.click("Play again")
+  expect pace_on(first) == "Take your time"
+}
+
+test "the last choice is remembered, even if its tab was already at that pace" {
+  (first, second) = (open_game(), open_game())
+  second.click("Rush hour")
+  first.click("Take your time")
+  expect pace_on(second) == "Rush hour"
+  second.reload()
+  expect pace_on(second) == "Take your time"
+}
+
+test "a pace that can't be saved holds for this visit" {
+  tab = open_game()
+  tab.set_storage_full(true)
+  tab.click("Rush hour")
+  tab.click("Start over")
+  tab.press("space")
+  wait(2s)
+  expect pace_on(tab) == "Rush hour" and thrown(tab) == "1 1" and tab.count(role(:alert)) == 0
+  tab.reload()
+  expect pace_on(tab) == "Take your time"
+}
+
+test "the pace and the records are saved apart, and a streak that wasn't saved still says so" {
+  tab = open_game()
+  before = `{"by_key":{"harbor-steps/patient":{"throws":[4,4,1],"beat":3}}}`
+  tab.store(:local, "records", before)
+  tab.set_storage_full(true)
+  throw_all(tab, [4, 1])
+  tab.set_storage_full(false)
+  tab.click("Rush hour")
+  expect tab.stored(:local, "pace") == `"rush"` and tab.stored(:local, "records") == before
+  expect tab.has_text(role(:alert), "couldn't be saved")
 }

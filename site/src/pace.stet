@@ -1,4 +1,5 @@
 // How long things take: a beat, and the hold that gives each height.
+import json { Json }
 import ./market { Height, Heights }
 
 // A hold moves up to the next available height after each `step_ms`.
@@ -6,6 +7,8 @@ pub table Pace | label: Str       | step_ms: Int {
   patient      | "Take your time" | 400
   rush         | "Rush hour"      | 250
 }
+
+Pace is Json
 
 pub type Millis = Int where it >= 0
 
