@@ -149,6 +149,7 @@ The compiler also checks that the page's code saves only through `game.keep_reco
   stall and the pace being played, and that a "New best" holds the record, are `tested claim`s, tried
   after each event of the page tests.
 - Saving, including reloads, two tabs and full storage, and that a damaged record spares the others.
+  When the panel says that the records couldn't be read.
 - That the pace is remembered, and that choosing it leaves other tabs and the records alone.
 
 ## What's checked at run time

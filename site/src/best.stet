@@ -9,6 +9,9 @@ pub view BestStreak() {
       <p>"{game.stall.name} · {game.pace.label}"</p>
       if game.best is some(best) { <strong>{summary(best)}</strong> }
     </header>
+    if game.are_records_unreadable {
+      <p class="unreadable">"Your saved streaks couldn't be read, so they start afresh."</p>
+    }
     if game.best is some(best) {
       <Chart round={best}/>
     } else {

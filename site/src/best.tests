@@ -1,4 +1,4 @@
-import test_tabs { BrowserTab, css, role, wait }
+import test_tabs { BrowserTab, css, open_blank_tab, role, wait }
 import ./player { choose_market, open_game, scores, throw_all }
 
 with test_tabs
@@ -126,4 +126,65 @@ test "once storage works again, finishing any round saves every record that's on
   expect tab.count(role(:alert)) == 0
   tab.reload()
   expect card_records(tab) == [record, "Best streak 1", "No streak yet"]
+}
+
+fn open_with_records(text: Str?) -> BrowserTab {
+  tab = open_blank_tab()
+  tab.store(:local, "records", text)
+  tab.visit("/")
+  tab.set_frame_rate(10)
+  tab
+}
+
+fn says_unreadable(tab: BrowserTab) -> Bool {
+  tab.has_text(css("#best"), "Your saved streaks couldn't be read, so they start afresh.")
+}
+
+const cut_short = `{"by_key":{"harbor-steps/patient":{"throws":[4,4,1],"beat":3},"odd-lo`
+
+test "the panel says that the records couldn't be read, until a new streak is saved" {
+  tab = open_with_records(cut_short)
+  expect says_unreadable(tab) and card_records(tab) == List.filled(3, "No streak yet")
+  tab.click("Rush hour")
+  tab.click("Take your time")
+  throw_all(tab, [1, 2, 2, 2, 1, 1])
+  wait(2s)
+  expect tab.is_visible("Closing time") and says_unreadable(tab)
+  tab.reload()
+  expect says_unreadable(tab)
+
+  tab.click("Your turn")
+  throw_all(tab, [4, 1])
+  expect not says_unreadable(tab) and tab.stored(:local, "records.unread") == cut_short
+  tab.reload()
+  expect not says_unreadable(tab) and headline(tab) == ["1 sale, No. 1"]
+}
+
+test "it goes on saying so while the new streak can't be saved" {
+  tab = open_with_records(cut_short)
+  tab.set_storage_full(true)
+  tab.click("Your turn")
+  throw_all(tab, [4, 1])
+  expect says_unreadable(tab) and headline(tab) == ["1 sale, No. 1"]
+  tab.set_storage_full(false)
+  throw_all(tab, [1])
+  expect not says_unreadable(tab) and tab.stored(:local, "records.unread") == cut_short
+}
+
+test "it stops saying so when another tab saves a streak" {
+  tab = open_with_records(cut_short)
+  throw_all(open_game(), [4, 1])
+  expect not says_unreadable(tab) and headline(tab) == ["1 sale, No. 1"]
+}
+
+test "it says so of any text that isn't a set of records" {
+  expect says_unreadable(open_with_records(each("", "not a record", "[]", `{"by_kez":{}}`)))
+}
+
+test "it doesn't say so on a first visit, of an empty set, or of one damaged record" {
+  damaged = `"odd-lots/patient":{"throws":[9],"beat":1}`
+  expect not says_unreadable(open_with_records(none))
+  for records in [saved_text([]), saved_text([damaged]), saved_text([harbor_record, damaged])] {
+    expect not says_unreadable(open_with_records(records))
+  }
 }

@@ -36,6 +36,7 @@ tested claim if @is_playing { @round.market == @stall.market and @play.pace == @
 tested claim if @is_playing and @has_set_record { @round.best_streak().length == @best_streak }
 
 live saved = storage.slot("records", Records {}, from_text: records.from_text)
+pub live are_records_unreadable = @saved.is_unreadable
 
 // The round that holds the record for a stall, at the current pace.
 pub fn best_at(place: Stall) -> Round? {

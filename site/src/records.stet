@@ -14,7 +14,12 @@ Records is Json { is_saved = true }
 // If the text can't be read as a whole, its records are read one at a time, so that a damaged one
 // doesn't take the others with it.
 pub fn from_text(text: Str) -> Records? {
-  if json.try_decode<Records>(text) is some(whole) { return whole }
+  if json.try_decode<Records>(text) is some(whole) {
+    // An object with something else in it decodes as an empty set too, so that needs a closer look.
+    is_plainly_empty = text == `{}` or text == json.encode(Records {})
+    if is_plainly_empty or not whole.by_key.is_empty() { return whole }
+  }
+
   undamaged_records(text) catch json.Error(_) { none }
 }
 
@@ -31,6 +36,9 @@ fn undamaged_records(text: Str) -> Records {
 
 pub proof fn what_is_saved_reads_back(records: Records) {
   claim from_text(json.encode(records)) == records
+
+  proof maps_go_by_entries()
+  prove if records.by_key.is_empty() { identical(records, Records {}) }
 }
 
 pub fn key(stall_id: Str, pace: Pace) -> Text { "{stall_id}/{pace.name}" }

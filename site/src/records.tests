@@ -61,6 +61,12 @@ test "a key that's there twice doesn't spoil the others" {
 
 test "text that isn't a set of records is unreadable, and not taken for an empty one" {
   expect from_text(each("", "not a record", "[]", `{"by_key":7}`, `{"by_key":{"a":{"thr`)) is none
+  expect from_text(`{"by_kez":{"a":{"throws":[4,1],"beat":2}}}`) is none
+  expect from_text(`{"by_key":null}`) is none
+}
+
+test "an empty set is readable, however it's written" {
+  expect from_text(each(`{}`, `{"by_key":{}}`, `{ "by_key": {}, "version": 2 }`)) == Records {}
 }
 
 // Records that are already on people's devices are found by these.
