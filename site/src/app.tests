@@ -121,6 +121,25 @@ test "once the ice is empty, the button does nothing" {
   expect tab.is_visible("The ice is empty") and tab.count(css(".aimed")) == 0
 }
 
+// What the big button shows, and then what a screen reader calls it.
+fn button_words(tab: BrowserTab) -> List<Text> {
+  tab.texts(css("#throw > *")) + [tab.name_of(css("#throw"))]
+}
+
+test "the button says that all are thrown, from the last throw until the next round" {
+  tab = open_game()
+  ready = button_words(tab)
+  expect ready == ["Hold to throw", "Longer is higher", "Space", "Hold to throw"]
+  throw_all(tab, [4, 1, 1, 3, 1])
+  expect button_words(tab) == ready
+  throw_all(tab, [2])
+  expect tab.count(css(".flying")) == 1 and button_words(tab) == ["All thrown", "All thrown"]
+  wait(1s)
+  expect tab.is_visible("Sold out!") and button_words(tab) == ["All thrown", "All thrown"]
+  tab.click("Play again")
+  expect button_words(tab) == ready
+}
+
 test "on any screen, nothing spills out and the scene and the button show together" {
   set_time_limit(120s)
   for (width, height) in [(360, 680), (844, 390), (768, 1024), (1024, 768), (1366, 650)] {

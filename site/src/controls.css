@@ -59,7 +59,7 @@
 .throw small { color: inherit; font-size: 0.85rem; }
 .throw kbd { justify-self: center; margin-top: 4px; padding: 1px 16px; border: 1px solid; color: inherit; background: none; }
 .throw.down { translate: 0 5px; background: var(--gold); box-shadow: 0 1px 0 #b9821a; }
-.throw[aria-disabled="true"] { opacity: 0.35; }
+.throw[aria-disabled="true"] { opacity: 1; color: var(--paper); background: var(--night); box-shadow: 0 6px 0 #06131c; }
 
 .fuse { position: absolute; inset: auto 14px 12px; border-radius: 4px; background: #2b120a33; }
 .fuse span { display: block; height: 8px; border-radius: 4px; background: #2b120a; }

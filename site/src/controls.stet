@@ -54,13 +54,15 @@ const click_delay_ms = 500.0
 
 view ThrowButton() {
   var ignores_clicks_until = 0.0
+  live is_ice_empty = game.round.in_hand() is none
+  live label = if @is_ice_empty { "All thrown" } else { "Hold to throw" }
 
   <button
     id="throw"
     class="throw"
     class.down={game.play.is_holding()}
-    aria-label="Hold to throw"
-    aria-disabled={game.round.in_hand() is none}
+    aria-label={@label}
+    aria-disabled={@is_ice_empty}
     on.pointerdown={if event.button == 0 { press(:pointer(Contact(event))) }}
     // With this handler, the button hears the pointer's release even outside its edges.
     on.pointermove={}
@@ -74,11 +76,12 @@ view ThrowButton() {
     on.click={if event.time_stamp >= @ignores_clicks_until { toggle_hold() }}
   >
     match game.play.grip {
-      :idle => <b>"Hold to throw"</b> <small>"Longer is higher"</small> <kbd>"Space"</kbd>
+      :idle if @is_ice_empty => <b>{@label}</b>
+      :idle => <b>{@label}</b> <small>"Longer is higher"</small> <kbd>"Space"</kbd>
       :holding(_) => <b>{flight_time()}</b> <small>{hold_hint()}</small>
       :ready(_) => <b>{flight_time()}</b> <small>"Leaves on the beat"</small>
     }
-    if game.play.is_rolling and game.round.in_hand() is not none { <Fuse/> }
+    if game.play.is_rolling and not @is_ice_empty { <Fuse/> }
   </button>
 }
 
