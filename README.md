@@ -134,8 +134,9 @@ The compiler also checks that the page's code saves only through `game.keep_reco
 ## What's only tested
 
 - That the page passes on the keys, the pointer, touch and the browser's frames, and pauses when it
-  should. Each input is tried after each kind of false start, and against the others. Presses are tried
-  on each side of a double click's half second. Two markets are played through in Rush hour on the page.
+  should. Each input is tried after each kind of false start, and against the others. Presses are
+  tried on each side of a double click's half second. Three markets are played through in Rush hour on
+  the page.
 - Switches and voice control. The tests send the events that Chromium does for them, and nobody has
   tried a real device.
 - That a player who stops to think for almost a second, and holds by the clock, can sell out the seven
@@ -149,7 +150,7 @@ The compiler also checks that the page's code saves only through `game.keep_reco
   stall and the pace being played, and that a "New best" holds the record, are `tested claim`s, tried
   after each event of the page tests.
 - Saving, including reloads, two tabs and full storage, and that a damaged record spares the others.
-  When the panel says that the records couldn't be read.
+- That the Best streak panel says so just when the records can't be read.
 - That the pace is remembered, and that choosing it leaves other tabs and the records alone.
 
 ## What's checked at run time

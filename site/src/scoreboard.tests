@@ -1,5 +1,7 @@
 import test_tabs { BrowserTab, becomes_true, css, wait }
+import time { Date }
 import ./player { aim_and_release, choose_market, open_game, scores, throw_all, thrown }
+import ./stalls
 
 with test_tabs
 
@@ -58,4 +60,29 @@ test "the advice names the free ticket, when an earlier one of its kind has a fi
   expect tab.texts(css(".ticket", showing: "Sockeye"))[..2]
     == ["No. 3 Sockeye Coming", "No. 5 Sockeye Coming"]
   expect advice(tab) == "This King has a choice of tickets. See what's next."
+}
+
+test "all through the longest market, at either pace, the ticket that's named is the one to hit" {
+  set_time_limit(120s)
+  tab = open_game()
+  tab.set_frame_rate(10)
+  tab.click("Sound")
+  tab.click(each("Take your time", "Rush hour"))
+  choose_market(tab, "The Salmon Run")
+  var named = 0
+  for height in stalls.all(Date { year: 2027, month: 3, day: 1 })[6].market.solution {
+    expect becomes_true(3s, () => tab.is_visible("Longer is higher"))
+    sentence = advice(tab)
+    tab.key_down("space")
+    expect becomes_true(3s, () => tab.texts(css(".notch.aimed")) == ["{height}"])
+    if sentence.starts_with("Hold") {
+      lit = tab.texts(css(".ticket.aimed b")) + tab.texts(css(".ticket.aimed small"))
+      expect sentence == "Hold until {lit.join(" ")} lights up, then let go."
+      named += 1
+    }
+
+    tab.key_up("space")
+  }
+
+  expect becomes_true(10s, () => tab.is_visible("Sold out!")) and named > 0
 }
