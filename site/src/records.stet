@@ -38,7 +38,6 @@ pub proof fn what_is_saved_reads_back(records: Records) {
   claim from_text(json.encode(records)) == records
 
   proof maps_go_by_entries()
-  prove if records.by_key.is_empty() { identical(records, Records {}) }
 }
 
 pub fn key(stall_id: Str, pace: Pace) -> Text { "{stall_id}/{pace.name}" }
