@@ -12,6 +12,11 @@ fn open_rush() -> BrowserTab {
   tab
 }
 
+// What the big button says once a fish has left.
+fn words_after_throw(is_last: Bool) -> Str {
+  if is_last { "All thrown" } else { "Longer is higher" }
+}
+
 test "starting over clears the air and the hold, and keeps the record" {
   tab = open_game()
   throw_all(tab, [4, 1])
@@ -36,10 +41,10 @@ test "a rush can be played perfectly, a throw to a beat" {
   set_time_limit(120s)
   tab = open_rush()
   aim_and_release(tab, 4)
-  for height in [1, 1, 3, 1, 2] {
+  for index, height in [1, 1, 3, 1, 2] {
     aim_and_release(tab, height)
     expect tab.is_visible("Leaves on the beat")
-    expect becomes_true(2s, () => tab.is_visible("Longer is higher"))
+    expect becomes_true(2s, () => tab.is_visible(words_after_throw(index == 4)))
   }
 
   wait(2s)
@@ -54,9 +59,9 @@ test "a market with heights missing can be sold out in a rush, which is that pac
   tab.set_frame_rate(10)
   tab.click("Rush hour")
   choose_market(tab, "Odd Lots")
-  for height in stalls.all(Date { year: 2027, month: 3, day: 1 })[2].market.solution {
+  for index, height in stalls.all(Date { year: 2027, month: 3, day: 1 })[2].market.solution {
     aim_and_release(tab, height)
-    expect becomes_true(3s, () => tab.is_visible("Longer is higher"))
+    expect becomes_true(3s, () => tab.is_visible(words_after_throw(index == 11)))
   }
 
   wait(3s)
