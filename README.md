@@ -23,6 +23,9 @@ With a switch or voice control, one click starts the hold and another ends it.
   can be a trap. **Show me** has the fishmonger play a solution.
 - The chart under the stall draws each throw as an arc. The one below it keeps your best streak, for
   each market and pace, in this browser.
+- **Take back** (Z) undoes a throw. **Hint** (H) names a ticket to throw to, or else the throw that
+  lost the market, and **Go back there** returns to just before it. Any of them makes the round
+  practice, which sets no record.
 
 ## The rules
 
@@ -66,6 +69,30 @@ Where the brief was silent:
   instant, one may lose its record, and a browser that's killed can lose its last minute of saves.
 - The day's market goes by the device's date when the page was opened. Past days' records stay in
   storage, but aren't shown.
+
+Practice:
+
+- A market is *winnable* while the fish that are left could still be thrown so that every ticket is
+  sold, in any way at all. The *losing throw* is the first after which it wasn't winnable.
+- Take back puts the round back to just before the last throw, with that fish in hand and the beat
+  waiting. It works in the air and on the receipt, and is off before the first throw. A key that's
+  held down counts once, and going back makes no sound.
+- A hint takes the advice's place until the next throw or take back. It names and marks the soonest
+  ticket that keeps the market winnable, or else the losing throw. It's off once the ice is empty.
+- Nothing else gives away the losing throw until the receipt, which names and marks it at Closing
+  time. Go back there takes back that throw and all later ones.
+- A round is practice from its first Take back, Hint or Go back there until a new round starts.
+  Reading the receipt, pausing and Show me don't make it so.
+- Practice sets no record, even with a fish that was already in the air, and never says "New best".
+  A record that the round set before then stays, and if it couldn't be saved, that's still tried again
+  at the round's end. Selling out says "Sold out in practice", and offers Play again first.
+- Take back and Hint give up a hold, and pause a rush until the next throw. Unlike a pause, they keep
+  in hand a fish that has been let go but hasn't left, and Take back then undoes nothing more.
+- The three buttons and their keys give Space back to the big button. They do nothing while the
+  fishmonger plays or the help is open, and Z and H do nothing with Ctrl, Alt or Command.
+- A screen reader hears each hint and each take back, even one that repeats the last.
+- Where this round's chart doesn't fit, it scrolls sideways and follows the fish in hand. It shows a
+  marked losing throw too if there's room for both, and always on the receipt.
 
 ## What's proved
 
