@@ -1,0 +1,68 @@
+// Whether a market can still be sold out, and so what to throw next or where it was lost.
+import ./market { Height, Market }
+import ./round { Round }
+
+pub type Hint = throw(height: Height) | lost_by(fish: Int)
+
+// Whether some round that begins with these throws sells every ticket.
+pub spec fn is_winnable(market: Market, throws: [Height]) -> Bool {
+  any ending: Round { sells_out_from(ending, market, throws) }
+}
+
+spec fn sells_out_from(ending: Round, market: Market, throws: [Height]) -> Bool {
+  identical(ending.market, market)
+    and begins_with(ending.throws, throws)
+    and ending.is_run(0, market.tickets.size)
+}
+
+spec fn begins_with(all: [Height], first: [Height]) -> Bool {
+  first.size <= all.size and every fish, height in first { all[fish] == height }
+}
+
+// It's none once the ice is empty.
+pub fn hint_for(round: Round) -> Hint? {
+  claim match result {
+    none => round.throws.size == round.market.ice.size
+    some(:throw(height)) => is_soonest_win(round.market, round.throws, height)
+    some(:lost_by(fish)) =>
+      round.throws.size < round.market.ice.size and losing_throw(round) == fish
+  }
+
+  if round.next_fish() is none { return none }
+  if losing_throw(round) is some(fish) { return :lost_by(fish) }
+  :throw(winning_height(round.market, round.throws) else panic("it's winnable, with fish left"))
+}
+
+spec fn is_soonest_win(market: Market, throws: [Height], height: Height) -> Bool {
+  is_winnable(market, throws + [height])
+    and every other: Height { other >= height or not is_winnable(market, throws + [other]) }
+}
+
+// The number of the first fish after whose throw the market wasn't winnable.
+pub fn losing_throw(round: Round) -> Int? {
+  claim (result is none) == is_winnable(round.market, round.throws)
+  claim if result is some(fish) {
+    0 <= fish < round.throws.size
+      and is_winnable(round.market, round.throws[..fish])
+      and not is_winnable(round.market, round.throws[..fish + 1])
+  }
+
+  for fish, height in round.throws {
+    if not keeps_winnable(round.market, round.throws[..fish], height) { return fish }
+  }
+
+  none
+}
+
+fn winning_height(market: Market, throws: [Height]) -> Height? {
+  market.heights.first_where(height => keeps_winnable(market, throws, height))
+}
+
+// There are as many fish as tickets, so each has to go to a free ticket of its kind. That leaves
+// few enough ways to try them all.
+fn keeps_winnable(market: Market, throws: [Height], height: Height) -> Bool {
+  (fish, beat) = (throws.size, throws.size + height)
+  if market.ticket_on(beat) != market.ice[fish] { return false }
+  if any earlier, other in throws { earlier + other == beat } { return false }
+  fish + 1 == market.ice.size or winning_height(market, throws + [height]) is not none
+}
