@@ -11,6 +11,9 @@ pub type Grip =
   | holding(held_ms: Millis)
   | ready(height: Height)  // The button has been let go, and the fish will leave on the beat.
 
+// Asking for either of these makes a round practice.
+pub type Aid = hint | take_back
+
 pub type Play {
   pub readonly round: Round,
   pub readonly pace: Pace,
@@ -18,6 +21,10 @@ pub type Play {
   // Whether the next beat will go ahead without waiting for the player.
   pub readonly is_rolling: Bool = false,
   pub readonly since_beat_ms: Millis = 0,
+  // The latest aid that was asked for, unless a fish has been thrown since.
+  pub readonly aid: Aid? = none,
+  // The round as it stood when it became practice, if it has.
+  pub readonly before_practice: Round? = none,
 }
   claim if @grip is :ready(height) { @round.market.heights.has(height) }
   claim @pace == :rush or not @is_rolling
@@ -28,6 +35,8 @@ pub type Play {
     @since_beat_ms == 0 and not @is_rolling and @grip is not :ready(_)
   }
   claim @grip == :idle or has_fish(@round)
+  // There's no aid outside practice, or once the ice is empty.
+  claim @aid is none or (@before_practice is not none and has_fish(@round))
 
 spec fn has_fish(round: Round) -> Bool { round.throws.size < round.market.ice.size }
 
@@ -105,6 +114,7 @@ pub fn Play.release(edit self) {
     identical(@round, old @round) and @aim() == old @aim()
   }
 
+  claim @keeps_aid_until_thrown(old self)
   claim @keeps_terms(old self)
     and @round.beat == old @round.beat
     and @since_beat_ms == old @since_beat_ms
@@ -122,6 +132,7 @@ pub fn Play.release(edit self) {
   if @round.awaits_throw() {
     @round.throw(height)
     @grip = :idle
+    @aid = none
   } else {
     @grip = :ready(height)
   }
@@ -130,7 +141,13 @@ pub fn Play.release(edit self) {
 }
 
 spec fn Play.keeps_terms(self, before: Play) -> Bool {
-  identical(@round.market, before.round.market) and @pace == before.pace
+  identical(@round.market, before.round.market)
+    and @pace == before.pace
+    and identical(@before_practice, before.before_practice)
+}
+
+spec fn Play.keeps_aid_until_thrown(self, before: Play) -> Bool {
+  if @round.throws.size == before.round.throws.size { @aid == before.aid } else { @aid is none }
 }
 
 // Gives up a hold, and throws nothing.
@@ -153,6 +170,87 @@ spec fn without_hold(grip: Grip) -> Grip {
   if grip is :holding(_) { :idle } else { grip }
 }
 
+pub fn Play.is_practice(self) -> Bool { @before_practice is not none }
+
+// What may be offered as a record, which leaves out all that has happened in practice.
+pub fn Play.for_the_record(self) -> Round {
+  claim identical(result, @before_practice else @round)
+
+  @before_practice else @round
+}
+
+pub fn Play.can_ask_for(self, aid: Aid) -> Bool {
+  match aid {
+    :hint => @round.next_fish() is not none
+    :take_back => not @round.throws.is_empty()
+  }
+}
+
+pub fn Play.ask_for(edit self, aid: Aid) {
+  spec thrown = old @round.throws.size
+  spec is_off = if aid == :hint { not has_fish(old @round) } else { thrown == 0 }
+  claim if is_off { identical(self, old self) } else { @has_had(aid, old self) }
+
+  // A fish that has been let go but hasn't left is all that a take back undoes.
+  claim if aid == :take_back and not is_off and old @grip is not :ready(_) {
+    @is_back_at(thrown - 1, old self)
+  } else {
+    identical(@round, old @round) and @since_beat_ms == old @since_beat_ms
+  }
+
+  if not @can_ask_for(aid) { return }
+  if aid == :take_back and @grip is not :ready(_) {
+    @go_back_to(@round.throws.size - 1)
+  } else {
+    @stop_for(aid)
+  }
+}
+
+// Takes back this fish's throw and all later ones.
+pub fn Play.go_back_to(edit self, fish: Int) {
+  require 0 <= fish < @round.throws.size
+  claim @has_had(:take_back, old self) and @is_back_at(fish, old self)
+
+  // Nothing is left of those throws. Whatever play was waiting for this fish, after the same
+  // earlier ones, this differs from it only in being practice, with the button up.
+  claim every earlier: Play {
+    if earlier.is_back_at(fish, old self) and earlier.pace == @pace {
+      identical(self, Play { ..earlier, grip: :idle, aid: @aid, before_practice: @before_practice })
+    }
+  }
+
+  var round = @round
+  round.go_back_to(fish)
+  self = Play { round, pace: @pace, aid: :take_back, before_practice: @for_the_record() }
+}
+
+fn Play.stop_for(edit self, aid: Aid) {
+  require @round.next_fish() is not none
+
+  @before_practice = @for_the_record()
+  @aid = aid
+  @grip = :idle
+  @is_rolling = false
+}
+
+// The fish is in hand and a rush is paused. It's practice, and what counts for the record stays
+// put.
+spec fn Play.has_had(self, aid: Aid, before: Play) -> Bool {
+  @aid == aid
+    and @grip == :idle
+    and not @is_rolling
+    and @pace == before.pace
+    and identical(@before_practice, some(before.before_practice else before.round))
+}
+
+// Whether the beat is waiting for this fish, with the throws before it as they were in `later`.
+spec fn Play.is_back_at(self, fish: Int, later: Play) -> Bool {
+  identical(@round.market, later.round.market)
+    and 0 <= fish <= later.round.throws.size
+    and @round.throws == later.round.throws[..fish]
+    and @round.beat == fish
+}
+
 // A longer gap between frames counts as this long, so that a stall can't skip a height or a beat.
 pub const longest_frame_ms = 100
 
@@ -160,6 +258,7 @@ pub fn Play.advance(edit self, elapsed_ms: Millis) {
   // Outside a rush, time alone never throws a fish that the player hasn't let go of.
   claim old @is_rolling or old @grip is :ready(_) or @round.throws == old @round.throws
   claim @keeps_terms(old self) and @is_rolling == old @is_rolling
+  claim @keeps_aid_until_thrown(old self)
 
   // A beat strikes just when its time is up, and what's left over counts towards the next.
   spec passed_ms = min(elapsed_ms, longest_frame_ms)
@@ -207,6 +306,7 @@ fn Play.strike_beat(edit self, spare_ms: Millis) {
   if @round.awaits_throw() and (@is_rolling or @grip is :ready(_)) {
     @round.throw(height)
     @grip = :idle
+    @aid = none
   }
 
   // Carrying over the spare time keeps a rolling beat even.

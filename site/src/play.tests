@@ -103,6 +103,16 @@ test "every market can be sold out in a rush, by holds at either end of each hei
 
 type Step = press | release | cancel | pause | wait(tens_of_ms: u8)
 
+fn Play.perform(edit self, step: Step) {
+  match step {
+    :press => @press()
+    :release => @release()
+    :cancel => @cancel()
+    :pause => @pause()
+    :wait(tens) => @wait(Int(tens) * 10)
+  }
+}
+
 test "whatever is pressed, time only goes forward and the round can be finished" (
   pace: Pace,
   steps: List<Step>,
@@ -110,14 +120,7 @@ test "whatever is pressed, time only goes forward and the round can be finished"
   var play = Play(small_market(), pace)
   for step in steps {
     before = play.time()
-    match step {
-      :press => play.press()
-      :release => play.release()
-      :cancel => play.cancel()
-      :pause => play.pause()
-      :wait(tens) => play.wait(Int(tens) * 10)
-    }
-
+    play.perform(step)
     expect play.time() >= before
   }
 
@@ -127,4 +130,74 @@ test "whatever is pressed, time only goes forward and the round can be finished"
   }
 
   expect play.round.is_over() and play.round.throws.size == 5 and not play.is_moving()
+}
+
+test "a take back works in the air and once the round is over, as far as the first fish" {
+  var play = Play(small_market(), :rush)
+  play.ask_for(:take_back)
+  expect not play.is_practice()
+  play.hold(800)
+  play.wait(500)
+  play.ask_for(:take_back)
+  expect play.round.throws == [] and play.time() == 0.0 and not play.is_moving()
+
+  play.hold(800)
+  play.wait(20_000)
+  expect play.round.is_over()
+  for fish in reverse 0..5 {
+    play.ask_for(:take_back)
+    play.wait(5000)
+    expect play.round.throws.size == fish and play.time() == F64(fish)
+  }
+
+  expect play.is_practice() and not play.can_ask_for(:take_back)
+}
+
+test "either aid keeps in hand a fish that has been let go, and undoes nothing more" {
+  var play = Play(small_market(), each(Pace.patient, :rush))
+  play.hold(0)
+  play.hold(0)
+  play.ask_for(each(Aid.hint, :take_back))
+  play.wait(5000)
+  expect play.round.throws == [1] and play.time() == 1.0 and play.aim() is none
+}
+
+test "after a take back, the round goes on as if that throw had never been made" (
+  pace: Pace,
+  before: List<Step>,
+  flight_tens_of_ms: u8,
+  after: List<Step>,
+) {
+  var plain = Play(small_market(), pace)
+  for step in before { plain.perform(step) }
+  plain.pause()
+  plain.wait(5000)
+  if not plain.round.awaits_throw() { return }
+
+  var undone = copy plain
+  undone.hold(500)
+  undone.wait(min(Int(flight_tens_of_ms) * 10, 1900))
+  undone.ask_for(:take_back)
+  expect undone.round == plain.round
+  for step in after {
+    plain.perform(step)
+    undone.perform(step)
+    expect Play { ..undone, aid: none, before_practice: none } == plain
+  }
+}
+
+test "whatever is done in practice, what counts for the record stays as it was" (
+  pace: Pace,
+  steps: List<(Step, Aid?)>,
+) {
+  var play = Play(small_market(), pace)
+  play.hold(800)
+  counted = copy play.round
+  play.ask_for(each(Aid.hint, :take_back))
+  for (step, aid) in steps {
+    play.perform(step)
+    if aid is some(asked) { play.ask_for(asked) }
+  }
+
+  expect play.is_practice() and play.for_the_record() == counted
 }

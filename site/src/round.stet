@@ -77,6 +77,15 @@ pub fn Round.strike_beat(edit self) {
   @beat += 1
 }
 
+// Takes back this fish's throw and all later ones, and returns to the beat that it left on.
+pub fn Round.go_back_to(edit self, fish: Int) {
+  require 0 <= fish < @throws.size
+  claim @throws == (old @throws)[..fish] and @beat == fish and identical(@market, old @market)
+
+  @throws.truncate(fish)
+  @beat = fish
+}
+
 // The fish thrown so far that come down on this beat.
 pub fn Round.arrivals(self, beat: Int) -> List<Int> {
   claim every fish in result { 0 <= fish < @throws.size and fish + @throws[fish] == beat }
