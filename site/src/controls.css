@@ -1,7 +1,7 @@
 .controls {
   display: grid;
-  grid-template-columns: 11.5rem 1fr 11.5rem;
-  gap: 18px;
+  grid-template-columns: 4.75rem 10rem 1fr 11.5rem;
+  gap: 14px;
   padding: 10px 18px 16px;
   background: var(--panel);
   user-select: none;
@@ -69,8 +69,8 @@
 @media (hover: none) { .throw kbd { display: none; } }
 
 @media (max-width: 960px), (max-height: 500px) {
-  .controls { grid-template-columns: 2fr 3fr; gap: 12px; padding: 14px 8px 10px; }
-  .hand, .throw { grid-row: 2; }
+  .controls { grid-template-columns: 4.1rem minmax(0, 2fr) minmax(0, 3fr); gap: 12px 8px; padding: 14px 8px 10px; }
+  .controls > :global(.aids), .hand, .throw { grid-row: 2; }
   .controls > :global(.rail) { grid-column: 1 / -1; }
   .held { height: 5.2rem; grid-template-columns: 6rem; justify-items: center; padding: 4px; }
 }

@@ -1,4 +1,5 @@
 // The fish in hand, the rail of tickets, and the one button that the game is played with.
+import ./aids { Aids }
 import ./fish { FishPicture }
 import ./game
 import ./rail { Rail }
@@ -6,6 +7,7 @@ import ./stalls { Stall }
 
 pub view Controls() {
   <section class="controls" aria-label="Controls">
+    <Aids/>
     <Hand/>
     <Rail/>
     if game.is_playing { <ThrowButton/> } else { <YourTurnButton/> }
@@ -202,6 +204,7 @@ fn press_key(event: KeyEvent) {
 pub fn key_down(event: KeyEvent) {
   if event.key == " " and event.target_is_self { press_key(event) }
   if event.key == "Escape" { game.pause() }
+  aids.key_down(event)
 
   // If the focus moves while Space is down, its repeats would press the button that now has it.
   if event.key == " " and event.repeat { event.prevent_default() }

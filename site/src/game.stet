@@ -3,7 +3,7 @@ import storage
 import time { Date }
 import ./demo
 import ./pace { Pace }
-import ./play { Play }
+import ./play { Aid, Play }
 import ./records { Records }
 import ./round { Round }
 import ./stalls { Stall }
@@ -24,9 +24,14 @@ pub var play = demo.opening()
 // This round as it stood when it last beat the record.
 var offered: Round? = none
 
+// Counts new rounds and aids, so that one is announced even if it says the same as the last.
+pub var requests = 0
+
 // Most views read these and not `play`, so that they aren't drawn again on every frame.
 pub live round = @play.round
 pub live aim = @play.aim()
+pub live aid = @play.aid
+pub live is_practice = @play.is_practice()
 pub live is_playing = @mode == :playing
 
 // A record is filed under the stall and the pace, so those have to be what's being played.
@@ -47,7 +52,7 @@ pub fn is_sold_out(place: Stall) -> Bool { best_at(place)?.is_sold_out() else fa
 
 pub live best = best_at(@stall)
 pub live best_streak = @best?.best_streak().length else 0
-pub live has_set_record = @offered is not none and @best == @offered
+pub live has_set_record = not @is_practice and @offered is not none and @best == @offered
 
 // The stall after the current one, unless that's the last.
 pub live next_stall = @all_stalls.get((@all_stalls.find(@stall) else 0) + 1)
@@ -65,6 +70,7 @@ pub fn start(place: Stall) {
   @stall = place
   @play = Play(place.market, @pace)
   @offered = none
+  @requests += 1
   focus_big_button()
   Window.scroll("html", 0, 0)
 }
@@ -110,6 +116,15 @@ pub fn pause() {
   if @is_playing { @play.pause() }
 }
 
+pub fn can_ask_for(wanted: Aid) -> Bool { @is_playing and @play.can_ask_for(wanted) }
+
+pub fn ask_for(wanted: Aid) {
+  if not can_ask_for(wanted) { return }
+  @play.ask_for(wanted)
+  @requests += 1
+  focus_big_button()
+}
+
 var prefers_stillness = Window.matches_media("(prefers-reduced-motion: reduce)")
 
 live is_clock_needed = match @mode {
@@ -149,13 +164,13 @@ fn advance_round(elapsed_ms: Int) {
 }
 
 // A record is saved as soon as it's set, so it counts even if the round is never finished. If a
-// save has failed, it's tried again at the end of each round.
+// save has failed, it's tried again at the end of each round, even one that's practice.
 fn keep_record() {
-  is_record = @round.best_streak().length > @best_streak
+  (key, latest) = (records.key(@stall.id, @pace), @play.for_the_record())
+  is_record = latest.best_streak().length > @best_streak
   is_retry = @saved.has_failed and @round.is_over()
   if not (is_record or is_retry) { return }
 
-  (key, latest) = (records.key(@stall.id, @pace), @round)
   @saved.change(it => it.offer(key, latest))
   if is_record { @offered = latest }
 }

@@ -40,3 +40,5 @@ pub fn scores(tab: BrowserTab) -> List<Text> { tab.texts(css(".scoreboard dd")) 
 pub fn choose_market(tab: BrowserTab, name: Str) {
   tab.click(css("#markets button", showing: name))
 }
+
+pub fn is_practice(tab: BrowserTab) -> Bool { tab.has_text(css(".scoreboard"), "Practice") }

@@ -7,7 +7,13 @@ pub view Receipt() {
 
   <section id="receipt" class="light" aria-labelledby="verdict">
     <h2 id="verdict">
-      if @round.is_sold_out() { "Sold out!" } else { "Closing time" }
+      if not @round.is_sold_out() {
+        "Closing time"
+      } else if game.is_practice {
+        "Sold out in practice"
+      } else {
+        "Sold out!"
+      }
     </h2>
     <dl>
       <div>
@@ -22,11 +28,14 @@ pub view Receipt() {
       <div><dt>"Fish for the cat"</dt><dd>{@round.wasted().size}</dd></div>
     </dl>
     <footer>
-      if @next is some(stall) {
+      if not game.is_practice and @next is some(stall) {
         <button class="primary" autofocus on.click={game.start(stall)}>"Next market"</button>
         <button on.click={game.start(game.stall)}>"Play again"</button>
       } else {
         <button class="primary" autofocus on.click={game.start(game.stall)}>"Play again"</button>
+        if @next is some(stall) {
+          <button on.click={game.start(stall)}>"Next market"</button>
+        }
         if not @round.is_sold_out() {
           <button on.click={game.watch_solution()}>"See it done"</button>
         }

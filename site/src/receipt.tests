@@ -84,3 +84,21 @@ test "a streak that another tab has since beaten isn't called a new best" {
   wait(2s)
   expect scores(tab)[2] == "6" and lines(tab)[2] == "Longest streak 2"
 }
+
+fn buttons(tab: BrowserTab) -> List<Text> { tab.texts(css("#receipt button")) }
+
+test "practice is never a new best, though the record that came before it stays" {
+  tab = open_game()
+  tab.set_frame_rate(10)
+  throw_all(tab, [4, 1, 1, 3, 1, 2])
+  wait(1s)
+  expect buttons(tab) == ["Next market", "Play again"]
+  tab.click("Take back")
+  throw_all(tab, [2])
+  wait(1s)
+  expect lines(tab)[..3] == ["Sold out in practice", "Customers served 6 of 6", "Longest streak 6"]
+  expect scores(tab) == ["6/6", "6", "6"]
+  expect buttons(tab) == ["Play again", "Next market"] and tab.is_focused("Play again")
+  tab.click("Next market")
+  expect tab.texts(css(".scoreboard h2")) == ["Harbor Steps"]
+}

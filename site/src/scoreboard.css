@@ -16,6 +16,19 @@ dt { font-size: 0.72rem; letter-spacing: 0.08em; text-transform: uppercase; colo
 dd { margin: 0; font: 700 2rem/1.1 var(--font-heading); }
 dd small { font-size: 1rem; color: #dcebf2; }
 
+mark {
+  position: absolute;
+  top: 3.75rem;
+  right: 0;
+  padding: 1px 10px;
+  border-radius: 1rem;
+  font-size: 0.85rem;
+  font-weight: 700;
+  text-shadow: none;
+  color: var(--ink);
+  background: var(--gold);
+}
+
 .commentary {
   min-height: 2.3rem;
   margin: 0;
@@ -35,6 +48,7 @@ dd small { font-size: 1rem; color: #dcebf2; }
   dt { font-size: 0.55rem; letter-spacing: 0.02em; }
   dd { font-size: 1.2rem; }
   dd small { font-size: 0.7rem; }
+  mark { top: 2.4rem; font-size: 0.7rem; }
 
   /* Its height is fixed, so that a long sentence can't move the button from under a finger. */
   .commentary { display: grid; align-content: center; height: 3rem; padding: 4px 4px 0; font-size: 0.8rem; line-height: 1.2; }

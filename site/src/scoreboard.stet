@@ -21,6 +21,7 @@ pub view Scoreboard() {
       <div><dt>"Streak"</dt><dd>{game.round.current_streak()}</dd></div>
       if game.is_playing { <div><dt>"Best"</dt><dd>{game.best_streak}</dd></div> }
     </dl>
+    if game.is_practice { <mark>"Practice"</mark> }
   </div>
 }
 

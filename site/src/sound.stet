@@ -25,11 +25,15 @@ task sound_the_aim {
 }
 
 live beat = game.round.beat
+var previous_beat = 0
 
 task sound_the_beat {
   restart on @beat
 
-  if not @is_heard or @beat == 0 { return }
+  // A take back or a new round goes to an earlier beat, which doesn't strike again.
+  has_struck = @beat > @previous_beat
+  @previous_beat = @beat
+  if not (@is_heard and has_struck) { return }
   match game.round.outcome(@beat) {
     :sale(fish) => Speaker.play(:chime, note_of(game.round.throws[fish]))
     :wrong_fish(_) | :unwanted(_) | :drop => Speaker.play(:thud, thud_hertz)

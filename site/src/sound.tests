@@ -45,3 +45,14 @@ test "sound stays off once it's been turned off" {
   throw_all(tab, [1])
   expect heard() == ["tick 262", "chime 262"]
 }
+
+test "a take back doesn't sound an earlier sale again, and the next beat is heard" {
+  tab = open_game()
+  throw_all(tab, [4, 1, 1])
+  before = heard().size
+  tab.press("z")
+  wait(1s)
+  expect heard().size == before
+  throw_all(tab, [1])
+  expect heard()[before..] == ["tick 262", "chime 262"]
+}

@@ -1,0 +1,191 @@
+// Take back and Hint, and the practice that they begin.
+import test_tabs { BrowserTab, css, open_tab, wait }
+import ./player { aim_and_release, in_hand, is_practice, open_game, scores, throw_all, thrown }
+
+with test_tabs
+
+fn open_quiet_game() -> BrowserTab {
+  tab = open_game()
+  tab.set_frame_rate(10)
+  tab.click("Sound")
+  tab
+}
+
+// All that a take back has to put back.
+fn picture(tab: BrowserTab) -> List<Text> {
+  words = tab.texts(css(".scene text, .commentary, .hand, .ticket, #throw, #this-round li"))
+  counts = [".flying", ".fallen", ".parcel", ".on-ice", ".cat .awake", "#this-round .arc"].map(
+    part => "{tab.count(css(part))}"
+  )
+  words + counts + scores(tab)[..2] + [tab.attribute(css(".playhead"), "d") else "no playhead"]
+}
+
+test "Take back undoes a drop, and makes the round practice" {
+  tab = open_quiet_game()
+  throw_all(tab, [4, 1, 1, 1])
+  expect tab.count(css(".fallen")) == 2 and not is_practice(tab)
+  tab.click("Take back")
+  expect in_hand(tab) == ["King"] and scores(tab) == ["2/6", "2", "2"] and is_practice(tab)
+  expect tab.count(css(".fallen")) == 0 and tab.count(css(".cat .asleep")) == 1
+  expect tab.texts(css(".ticket"))[0] == "No. 3 Sockeye Coming"
+
+  throw_all(tab, [3, 1, 2])
+  wait(1s)
+  expect tab.is_visible("Sold out in practice") and tab.is_visible("6 of 6")
+  expect not tab.is_visible("New best") and scores(tab) == ["6/6", "6", "2"]
+  tab.reload()
+  expect tab.texts(css("#markets .record"))[0] == "Best streak 2"
+  expect tab.is_visible("Play First Light")
+}
+
+test "from the receipt, each press goes back one throw, to just what was shown before it" {
+  set_time_limit(120s)
+  tab = open_quiet_game()
+  var pictures = List<List<Text>>()
+  for height in [4, 1, 1, 1, 4, 2] {
+    pictures.push(picture(tab))
+    throw_all(tab, [height])
+  }
+
+  wait(2s)
+  expect tab.is_visible("Closing time")
+  for _, before in reverse pictures {
+    tab.key_down("z")
+    tab.key_repeat("z")
+    tab.key_up("z")
+    wait(1s)
+    expect picture(tab) == before and tab.is_focused("Hold to throw")
+  }
+
+  expect tab.is_disabled("Take back") and is_practice(tab)
+}
+
+test "Take back gives up a hold, so letting go throws nothing" {
+  tab = open_quiet_game()
+  throw_all(tab, [4, 1])
+  tab.key_down("space")
+  wait(500ms)
+  tab.press("z")
+  tab.key_repeat("space")
+  tab.key_up("space")
+  wait(1s)
+  expect thrown(tab) == "4" and tab.count(css(".aimed")) == 0
+}
+
+test "in a rush, Z keeps in hand a fish that was let go, and the next Z takes back a throw" {
+  tab = open_quiet_game()
+  tab.click("Rush hour")
+  aim_and_release(tab, 4)
+  aim_and_release(tab, 1)
+  wait(2s)
+  aim_and_release(tab, 1)
+  expect tab.is_visible("Leaves on the beat")
+  tab.press("z")
+  wait(5s)
+  expect thrown(tab) == "4 1" and scores(tab) == ["1/6", "1", "0"] and in_hand(tab) == ["Masu"]
+  tab.press("z")
+  wait(5s)
+  expect thrown(tab) == "4" and scores(tab) == ["0/6", "0", "0"] and in_hand(tab) == ["King"]
+  expect tab.has_text(css(".commentary"), "The beat waits")
+
+  aim_and_release(tab, 1)
+  wait(2s)
+  expect thrown(tab) == "4 1 1" and tab.stored(:local, "records") is none
+}
+
+test "Z does nothing before the first throw, and a round that's taken back to there is practice" {
+  tab = open_quiet_game()
+  tab.press("z")
+  expect not is_practice(tab) and tab.is_disabled("Take back")
+  aim_and_release(tab, 4)
+  tab.press("z")
+  expect is_practice(tab) and thrown(tab) == "" and tab.count(css(".flying")) == 0
+  throw_all(tab, [4, 1, 1, 3, 1, 2])
+  wait(1s)
+  expect tab.is_visible("Sold out in practice")
+  expect tab.texts(css("#markets .record"))[0] == "No streak yet"
+}
+
+test "practice lasts until a new round, and pausing and Show me don't begin it" {
+  tab = open_quiet_game()
+  for button in ["Start over", "Show me", "Rush hour"] {
+    aim_and_release(tab, 4)
+    tab.press("escape")
+    expect not is_practice(tab)
+    tab.press("z")
+    expect is_practice(tab)
+    tab.click(button)
+    expect not is_practice(tab)
+    if button == "Show me" { tab.click("Your turn") }
+  }
+}
+
+test "the keys and buttons do nothing while the fishmonger plays" {
+  tab = open_tab("/")
+  tab.set_frame_rate(10)
+  for _ in 0..2 {
+    before = thrown(tab)
+    tab.press("z")
+    expect before != "" and thrown(tab) == before and not is_practice(tab)
+    expect tab.is_disabled("Take back")
+    tab.click("Show me")
+    wait(3s)
+  }
+}
+
+test "the keys do nothing while the help is open, wherever the focus is" {
+  tab = open_quiet_game()
+  throw_all(tab, [4])
+  tab.click("How to play")
+  for _ in 0..3 {
+    tab.press("z")
+    tab.press("tab")
+  }
+
+  tab.point_at(css("#help-title"), 5.0, 5.0)
+  tab.pointer_down()
+  tab.pointer_up()
+  tab.press("z")
+  tab.click("Got it")
+  expect thrown(tab) == "4" and not is_practice(tab)
+}
+
+test "Z works in either case, and the browser keeps its own shortcuts" {
+  tab = open_quiet_game()
+  throw_all(tab, [4, 1])
+  for chord in ["ctrl+z", "meta+z", "alt+z"] { tab.press(chord) }
+  expect thrown(tab) == "4 1"
+  tab.press("shift+z")
+  tab.press("Z")
+  expect thrown(tab) == ""
+}
+
+test "Space throws after Take back is pressed with a key, or clicked once too often" {
+  tab = open_quiet_game()
+  throw_all(tab, [4, 1])
+  tab.press_in("Take back", each("space", "enter"))
+  throw_all(tab, [2])
+  expect thrown(tab) == "4 2"
+
+  tab.point_at("Take back", 20.0, 20.0)
+  for _ in 0..3 {
+    tab.pointer_down()
+    tab.pointer_up()
+  }
+
+  throw_all(tab, [3])
+  expect thrown(tab) == "3"
+}
+
+test "a screen reader is told of each take back" {
+  tab = open_quiet_game()
+  news = css(`#taken-back[role="status"]`)
+  throw_all(tab, [4, 1])
+  expect tab.texts(css("#taken-back span")) == [] and tab.count(news) == 1
+  tab.press("z")
+  expect tab.texts(news) == ["Taken back to before throw 2, with the King in hand."]
+  tab.press("z")
+  expect tab.texts(news) == ["Taken back to before throw 1, with the Sockeye in hand."]
+  throw_all(tab, [4])
+  expect tab.texts(css("#taken-back span")) == []
+}
