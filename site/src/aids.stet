@@ -9,6 +9,7 @@ pub view Aids() {
     <AidButton aid={:take_back} label="Take back" shortcut="Z">
       <Icon name={icons.undo_2}/>
     </AidButton>
+    <AidButton aid={:hint} label="Hint" shortcut="H"><Icon name={icons.lightbulb}/></AidButton>
     <TakeBackNews/>
   </div>
 }
@@ -36,6 +37,8 @@ view TakeBackNews() {
 const commands = [
   Command { id: Aid.take_back, label: "Take back", keys: "z" },
   Command { id: Aid.take_back, label: "Take back", keys: "shift+z" },
+  Command { id: Aid.hint, label: "Hint", keys: "h" },
+  Command { id: Aid.hint, label: "Hint", keys: "shift+h" },
 ]
 
 var listener = shortcuts.Listener()

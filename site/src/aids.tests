@@ -1,6 +1,9 @@
 // Take back and Hint, and the practice that they begin.
-import test_tabs { BrowserTab, css, open_tab, wait }
-import ./player { aim_and_release, in_hand, is_practice, open_game, scores, throw_all, thrown }
+import test_tabs { BrowserTab, becomes_true, css, open_tab, wait }
+import ./player {
+  advice, aim_and_release, choose_market, in_hand, is_practice, open_game, scores, throw_all,
+  thrown,
+}
 
 with test_tabs
 
@@ -126,8 +129,9 @@ test "the keys and buttons do nothing while the fishmonger plays" {
   for _ in 0..2 {
     before = thrown(tab)
     tab.press("z")
+    tab.press("h")
     expect before != "" and thrown(tab) == before and not is_practice(tab)
-    expect tab.is_disabled("Take back")
+    expect tab.is_disabled("Take back") and tab.is_disabled("Hint")
     tab.click("Show me")
     wait(3s)
   }
@@ -139,6 +143,7 @@ test "the keys do nothing while the help is open, wherever the focus is" {
   tab.click("How to play")
   for _ in 0..3 {
     tab.press("z")
+    tab.press("h")
     tab.press("tab")
   }
 
@@ -188,4 +193,108 @@ test "a screen reader is told of each take back" {
   expect tab.texts(news) == ["Taken back to before throw 1, with the Sockeye in hand."]
   throw_all(tab, [4])
   expect tab.texts(css("#taken-back span")) == []
+}
+
+fn hinted(tab: BrowserTab) -> List<Text> { tab.texts(css(".ticket.hinted .slip")) }
+
+test "a hint finds the throw that lost Ferry Dock, and from there the hints sell it out" {
+  set_time_limit(120s)
+  tab = open_quiet_game()
+  choose_market(tab, "Ferry Dock")
+  throw_all(tab, [7, 4, 2, 7, 7])
+  expect advice(tab) == "Hold until King No. 9 lights up, then let go."
+  expect tab.count(css(".losing")) == 0 and not tab.is_visible("Go back there")
+
+  tab.click("Hint")
+  expect advice(tab) == "Throw 3, the Coho, lost the market." and hinted(tab) == []
+  expect tab.attribute(css(".losing"), "d") == "M25 100q10 -54 20 0" and is_practice(tab)
+  tab.click("Go back there")
+  expect thrown(tab) == "7 4" and scores(tab) == ["0/20", "0", "2"]
+  expect tab.count(css(".losing")) == 0 and not tab.is_visible("Go back there")
+  tab.click("Hint")
+  expect advice(tab) == "Throw this Coho to No. 3." and hinted(tab) == ["No. 3 Coho"]
+
+  for _ in 2..20 {
+    tab.press("h")
+    expect advice(tab).ends_with(" to {tab.texts(css(".hinted small")).join("")}.")
+    tab.key_down("space")
+    expect becomes_true(3s, () => tab.count(css(".hinted.aimed")) == 1)
+    tab.key_up("space")
+    wait(750ms)
+  }
+
+  expect thrown(tab) == "7 4 4 1 7 7 4 1 1 6 4 2 7 4 2 6 6 1 2 4"
+  expect becomes_true(5s, () => tab.is_visible("Sold out in practice")) and scores(tab)[2] == "2"
+}
+
+test "at Cannery Row, the hint goes by the throws that were made" {
+  set_time_limit(120s)
+  tab = open_quiet_game()
+  choose_market(tab, "Cannery Row")
+  for (take_backs, throws, hint) in [
+    (0, [6], "Throw this Sockeye to No. 1."),
+    (0, [4], "Throw this Sockeye to No. 1."),
+    (1, [3, 3, 6, 4], "Throw this Coho to No. 4."),
+    (1, [6], "Throw 5, the Coho, lost the market."),
+  ] {
+    for _ in 0..take_backs { tab.press("z") }
+    throw_all(tab, throws)
+    tab.press("h")
+    expect advice(tab) == hint
+  }
+}
+
+test "a hint lasts until the next throw, take back or round, and is off with the ice empty" {
+  tab = open_quiet_game()
+  aim_and_release(tab, 4)
+  tab.press("h")
+  expect hinted(tab) == ["No. 1 King"]
+    and tab.has_text(css(`.commentary[role="status"]`), "Throw this King to No. 1.")
+  wait(2s)
+  tab.key_down("space")
+  tab.press("escape")
+  tab.key_up("space")
+  expect advice(tab) == "Throw this King to No. 1."
+  aim_and_release(tab, 1)
+  expect advice(tab) == "A quick tap is enough for this Masu." and hinted(tab) == []
+
+  tab.press("h")
+  tab.press("z")
+  expect advice(tab) == "A quick tap is enough for this King." and hinted(tab) == []
+  tab.press("h")
+  tab.click("Start over")
+  expect advice(tab) == "Hold until Sockeye No. 3 lights up, then let go." and hinted(tab) == []
+
+  throw_all(tab, [4, 1, 1, 3, 1])
+  aim_and_release(tab, 1)
+  tab.press("h")
+  expect tab.is_disabled("Hint") and not is_practice(tab) and tab.count(css(".losing")) == 0
+}
+
+test "a hint gives up a hold, keeps a fish that was let go, and pauses a rush until a throw" {
+  tab = open_quiet_game()
+  tab.click("Rush hour")
+  aim_and_release(tab, 4)
+  tab.key_down("space")
+  is_let_go_first = each(true, false)
+  if is_let_go_first { tab.key_up("space") }
+  tab.click("Hint")
+  if not is_let_go_first { tab.key_up("space") }
+  wait(5s)
+  expect thrown(tab) == "4" and advice(tab) == "Throw this King to No. 1."
+  aim_and_release(tab, 1)
+  wait(2s)
+  expect thrown(tab) == "4 1 1" and hinted(tab) == []
+}
+
+test "Go back there also keeps in hand a fish that was let go after the hint" {
+  tab = open_quiet_game()
+  throw_all(tab, [4, 1])
+  aim_and_release(tab, 2)
+  tab.press("h")
+  tab.press("space")
+  expect tab.is_visible("Leaves on the beat")
+  tab.click("Go back there")
+  wait(2s)
+  expect thrown(tab) == "4 1" and in_hand(tab) == ["Masu"]
 }

@@ -1,5 +1,5 @@
 import ./best { BestStreak }
-import ./chart { AimedArc, Chart, Playhead }
+import ./chart { AimedArc, Chart, LosingArc, Playhead }
 import ./controls { Controls }
 import ./game
 import ./picker { Picker }
@@ -37,6 +37,7 @@ view ThisRound() {
   <section id="this-round" class="panel" aria-label="This round">
     <Chart round={game.round}>
       <Playhead time={game.play.time()}/>
+      if game.losing_throw is some(fish) { <LosingArc round={game.round} fish={fish}/> }
       if game.aim is some(height) { <AimedArc round={game.round} height={height}/> }
     </Chart>
   </section>

@@ -128,6 +128,21 @@ test "once storage works again, finishing any round saves every record that's on
   expect card_records(tab) == [record, "Best streak 1", "No streak yet"]
 }
 
+test "practice saves a streak that couldn't be saved before it, and none of its own" {
+  tab = open_game()
+  tab.set_frame_rate(10)
+  tab.set_storage_full(true)
+  throw_all(tab, [4, 1])
+  tab.click("Hint")
+  tab.set_storage_full(false)
+  throw_all(tab, [1, 3, 1, 2])
+  wait(1s)
+  expect tab.is_visible("Sold out in practice") and tab.count(role(:alert)) == 0
+  tab.reload()
+  expect card_records(tab)[0] == "Best streak 1"
+  expect tab.stored(:local, "records") == saved_text([one_sale])
+}
+
 fn open_with_records(text: Str?) -> BrowserTab {
   tab = open_blank_tab()
   tab.store(:local, "records", text)

@@ -9,13 +9,14 @@
   border-bottom: 1px solid #ffffff40;
 }
 
-.arc, .playhead { fill: none; stroke-linecap: round; vector-effect: non-scaling-stroke; }
+.arc, .losing, .playhead { fill: none; stroke-linecap: round; vector-effect: non-scaling-stroke; }
 .arc { stroke: var(--skin); stroke-width: 1.5; }
 .arc.in_streak { stroke-width: var(--streak-stroke, 3.5); }
 .arc.sold { opacity: 0.7; }
 .arc.aloft { stroke-width: 2; stroke-dasharray: 5 5; }
 .arc.wasted { stroke: var(--faint); stroke-dasharray: 1 4; }
 .arc.planned { stroke: #fff; stroke-width: 2.5; stroke-dasharray: 5 5; }
+.losing { stroke: #fff; stroke-width: 4; filter: drop-shadow(0 0 2px #ff3b30) drop-shadow(0 0 3px #ff3b30); }
 .playhead { stroke: #ffffff66; }
 .streak { fill: #ffffff12; }
 

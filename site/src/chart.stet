@@ -61,9 +61,14 @@ fn describe(round: Round) -> Text {
   "Throws of {heights}, with a streak of {round.best_streak().length}"
 }
 
-// These two go inside a chart of the round that's being played.
+// These three go inside a chart of the round that's being played.
 pub view AimedArc(round: Round, height: Int) {
   <path class="arc planned" d={arc_path(round.market, round.throws.size, height)}/>
+}
+
+pub view LosingArc(round: Round, fish: Int) {
+  height = round.throws.get(fish) else return
+  <path class="losing" d={arc_path(round.market, fish, height)}/>
 }
 
 pub view Playhead(time: F64) {

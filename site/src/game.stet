@@ -2,6 +2,7 @@
 import storage
 import time { Date }
 import ./demo
+import ./hint { hint_for }
 import ./pace { Pace }
 import ./play { Aid, Play }
 import ./records { Records }
@@ -33,6 +34,11 @@ pub live aim = @play.aim()
 pub live aid = @play.aid
 pub live is_practice = @play.is_practice()
 pub live is_playing = @mode == :playing
+
+pub live hint = if @aid == :hint { hint_for(@round) } else { none }
+
+// The throw that lost the market, which is kept back until a hint or the receipt tells of it.
+pub live losing_throw: Int? = if @hint is some(:lost_by(fish)) { fish } else { none }
 
 // A record is filed under the stall and the pace, so those have to be what's being played.
 tested claim if @is_playing { @round.market == @stall.market and @play.pace == @pace }
@@ -121,6 +127,13 @@ pub fn can_ask_for(wanted: Aid) -> Bool { @is_playing and @play.can_ask_for(want
 pub fn ask_for(wanted: Aid) {
   if not can_ask_for(wanted) { return }
   @play.ask_for(wanted)
+  @requests += 1
+  focus_big_button()
+}
+
+pub fn go_back_to_losing_throw() {
+  fish = @losing_throw else return
+  @play.go_back_to(fish)
   @requests += 1
   focus_big_button()
 }

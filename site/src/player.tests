@@ -42,3 +42,6 @@ pub fn choose_market(tab: BrowserTab, name: Str) {
 }
 
 pub fn is_practice(tab: BrowserTab) -> Bool { tab.has_text(css(".scoreboard"), "Practice") }
+
+// The advice, or the hint that's in its place.
+pub fn advice(tab: BrowserTab) -> Text { tab.texts(css(".commentary span")).join("") }

@@ -39,6 +39,7 @@
 .slip.blank { background: #ffffff0f; }
 
 .out-of-reach .slip { opacity: 0.42; }
+.hinted .slip { box-shadow: inset 0 0 0 3px #f0b519; }
 .aimed .slip { background: #ffe68f; box-shadow: inset 0 0 0 4px #f0b519; }
 .aimed .slip.blank { background: #ffd45c33; }
 
@@ -60,6 +61,7 @@
 }
 
 .stamp.good { background: #147a55; }
+.stamp.hint { color: var(--ink); background: var(--gold); box-shadow: 0 0 0 2px var(--panel); }
 
 .meter { display: grid; grid-template-columns: repeat(7, 1fr); }
 

@@ -27,10 +27,12 @@ fn is_available(height: Int) -> Bool { game.round.market.heights.any(it => it ==
 view Ticket(beat: Int, height: Int) {
   live kind = game.round.market.ticket_on(beat)
   live outcome = game.round.outcome(beat)
+  live is_hinted = game.hint is some(:throw(hinted)) and hinted == height
 
   <li
     class="ticket"
     class.aimed={game.aim is some(aim) and aim == height}
+    class.hinted={@is_hinted}
     class.out-of-reach={not is_available(height)}
     style.translate="{(height - 1) * 100}%"
   >
@@ -44,6 +46,9 @@ view Ticket(beat: Int, height: Int) {
       }
     </div>
     <Stamp outcome={@outcome}/>
+    if @is_hinted {
+      <span class="stamp hint"><Icon name={icons.lightbulb}/><span>"Here"</span></span>
+    }
   </li>
 }
 

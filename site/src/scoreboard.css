@@ -29,16 +29,19 @@ mark {
   background: var(--gold);
 }
 
+.talk { display: flex; justify-content: center; align-items: center; background: var(--panel); }
+.talk button { flex: none; height: 1.9rem; min-height: 0; padding: 0 10px; border: 0; font-size: 0.85rem; font-weight: 700; color: var(--ink); background: var(--gold); }
+
 .commentary {
   min-height: 2.3rem;
   margin: 0;
   padding: 8px 12px 6px;
   font-size: 0.95rem;
   text-align: center;
-  background: var(--panel);
 }
 
 .commentary span { color: var(--faint); }
+.commentary .hint { color: var(--gold); }
 
 @media (max-width: 720px), (max-height: 500px) {
   .scoreboard { inset: 8px 10px auto; }
@@ -52,4 +55,5 @@ mark {
 
   /* Its height is fixed, so that a long sentence can't move the button from under a finger. */
   .commentary { display: grid; align-content: center; height: 3rem; padding: 4px 4px 0; font-size: 0.8rem; line-height: 1.2; }
+  .talk button { height: 2.4rem; margin: 4px 8px 0 4px; padding: 0 7px; font-size: 0.75rem; }
 }

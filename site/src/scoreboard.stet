@@ -26,6 +26,15 @@ pub view Scoreboard() {
 }
 
 pub view Commentary() {
+  <div class="talk">
+    <Remarks/>
+    if game.hint is some(:lost_by(_)) {
+      <button on.click={game.go_back_to_losing_throw()}>"Go back there"</button>
+    }
+  </div>
+}
+
+view Remarks() {
   <p class="commentary" role="status">
     match game.mode {
       :welcome => {
@@ -36,7 +45,14 @@ pub view Commentary() {
         <b>"Here's one way to serve everyone. "</b>
         <span>"Try it yourself whenever you like."</span>
       }
-      :playing => <b>"{words.report(game.round)} "</b> <span>{next_step()}</span>
+      :playing => {
+        <b>"{words.report(game.round)} "</b>
+        if game.hint is some(hint) {
+          <span class="hint" key={game.requests}>{words.hint(game.round, hint)}</span>
+        } else {
+          <span>{next_step()}</span>
+        }
+      }
     }
   </p>
 }

@@ -1,12 +1,11 @@
 import test_tabs { BrowserTab, becomes_true, css, wait }
 import time { Date }
-import ./player { aim_and_release, choose_market, open_game, scores, throw_all, thrown }
+import ./player { advice, aim_and_release, choose_market, open_game, scores, throw_all, thrown }
 import ./stalls
 
 with test_tabs
 
 fn said(tab: BrowserTab) -> List<Text> { tab.texts(css(".shout, .commentary b")) }
-fn advice(tab: BrowserTab) -> Text { tab.texts(css(".commentary span")).join("") }
 
 test "a sale is counted when its fish lands, and a miss ends the streak" {
   tab = open_game()

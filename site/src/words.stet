@@ -1,4 +1,5 @@
 // What the page says about a round.
+import ./hint { Hint }
 import ./round { Round }
 
 // The wrapper's word on the latest beat.
@@ -51,4 +52,18 @@ pub fn advice(round: Round) -> Text {
     }
     else => "This {kind.label} has a choice of tickets. See what's next."
   }
+}
+
+pub fn hint(round: Round, answer: Hint) -> Text {
+  match answer {
+    :throw(height) => {
+      kind = round.market.ice[round.throws.size]
+      "Throw this {kind.label} to No. {round.throws.size + height - round.market.opening + 1}."
+    }
+    :lost_by(fish) => loss(round, fish)
+  }
+}
+
+pub fn loss(round: Round, fish: Int) -> Text {
+  "Throw {fish + 1}, the {round.market.ice[fish].label}, lost the market."
 }
