@@ -22,7 +22,7 @@ view Page() {
       <div class="stage">
         <Scene/>
         <Scoreboard/>
-        if game.is_playing and game.round.is_over() { <Receipt/> }
+        if game.has_receipt { <Receipt/> }
       </div>
       <Commentary/>
       <Controls/>

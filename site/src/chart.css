@@ -16,7 +16,7 @@
 .arc.aloft { stroke-width: 2; stroke-dasharray: 5 5; }
 .arc.wasted { stroke: var(--faint); stroke-dasharray: 1 4; }
 .arc.planned { stroke: #fff; stroke-width: 2.5; stroke-dasharray: 5 5; }
-.losing { stroke: #fff; stroke-width: 4; filter: drop-shadow(0 0 2px #ff3b30) drop-shadow(0 0 3px #ff3b30); }
+.losing { fill: #ff3b3066; stroke: #fff; stroke-width: 4; }
 .playhead { stroke: #ffffff66; }
 .streak { fill: #ffffff12; }
 

@@ -68,6 +68,7 @@ pub view AimedArc(round: Round, height: Int) {
 
 pub view LosingArc(round: Round, fish: Int) {
   height = round.throws.get(fish) else return
+
   <path class="losing" d={arc_path(round.market, fish, height)}/>
 }
 

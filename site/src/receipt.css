@@ -19,13 +19,18 @@ dt { font-size: inherit; color: inherit; }
 dd { margin: 0; font-weight: 700; }
 mark { padding: 1px 7px; border-radius: 1rem; font-size: 0.75rem; font-weight: 700; background: var(--gold); }
 
-footer { display: flex; gap: 8px; }
-button { flex: 1; padding-inline: 6px; }
+p { margin: -6px -12px 10px; font-size: 0.85rem; font-weight: 700; text-align: center; color: #a92a1f; }
+
+footer { display: flex; flex-wrap: wrap; gap: 8px; }
+button { flex: auto; padding-inline: 6px; }
 
 @keyframes print { from { translate: 0 -100%; } }
 
 @media (max-width: 720px), (max-height: 500px) {
-  section { left: 0; width: 100%; margin: 0; padding: 10px 14% 20px; font-size: 0.9rem; }
+  section { left: 0; width: 100%; margin: 0; padding: 10px max(10px, 50% - 10.25rem) 20px; font-size: 0.9rem; }
   h2 { font-size: 1.4rem; }
   dl { gap: 1px; margin: 4px 0 10px; padding: 6px 0; }
+  p { margin: -4px 0 6px; }
+  footer { gap: 6px; }
+  button { font-size: 0.8rem; }
 }

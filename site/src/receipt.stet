@@ -1,5 +1,6 @@
 // How the round went, and what to do next.
 import ./game
+import ./words
 
 pub view Receipt() {
   live round = game.round
@@ -27,6 +28,7 @@ pub view Receipt() {
       </div>
       <div><dt>"Fish for the cat"</dt><dd>{@round.wasted().size}</dd></div>
     </dl>
+    if game.losing_throw is some(fish) { <p>{words.loss(@round, fish)}</p> }
     <footer>
       if not game.is_practice and @next is some(stall) {
         <button class="primary" autofocus on.click={game.start(stall)}>"Next market"</button>
@@ -38,6 +40,7 @@ pub view Receipt() {
         }
         if not @round.is_sold_out() {
           <button on.click={game.watch_solution()}>"See it done"</button>
+          <button on.click={game.go_back_to_losing_throw()}>"Go back there"</button>
         }
       }
     </footer>

@@ -1,5 +1,7 @@
 import test_tabs { BrowserTab, becomes_true, css, wait }
-import ./player { in_hand, open_game, scores, throw_all, thrown }
+import time { Date }
+import ./player { choose_market, in_hand, is_practice, open_game, scores, throw_all, thrown }
+import ./stalls
 
 with test_tabs
 
@@ -101,4 +103,52 @@ test "practice is never a new best, though the record that came before it stays"
   expect buttons(tab) == ["Play again", "Next market"] and tab.is_focused("Play again")
   tab.click("Next market")
   expect tab.texts(css(".scoreboard h2")) == ["Harbor Steps"]
+}
+
+test "Closing time names and marks the losing throw, and only going back there is practice" {
+  set_time_limit(120s)
+  tab = open_game()
+  tab.set_frame_rate(10)
+  throw_all(tab, [4, 1, 1, 3, 1, 1])
+  wait(1s)
+  expect lines(tab)[..3] == ["Closing time", "Customers served 4 of 6", "Longest streak New best 4"]
+  expect tab.texts(css("#receipt p")) == ["Throw 6, the Coho, lost the market."]
+  expect tab.attribute(css(".losing"), "d") == "M55 100q5 -48 10 0" and not is_practice(tab)
+  expect buttons(tab) == ["Play again", "See it done", "Go back there"]
+
+  tab.click("Go back there")
+  expect in_hand(tab) == ["Coho"] and scores(tab)[0] == "4/6" and is_practice(tab)
+  expect lines(tab) == [] and tab.count(css(".losing")) == 0 and tab.is_focused("Hold to throw")
+  tab.click("Start over")
+  expect not is_practice(tab)
+  throw_all(tab, [4, 1, 1, 3, 1, 2])
+  wait(1s)
+  expect lines(tab)[0] == "Sold out!" and scores(tab)[2] == "6"
+  expect tab.count(css("#receipt p, .losing")) == 0
+}
+
+test "an early losing throw isn't given away until the receipt, which goes back all the way" {
+  tab = open_game()
+  tab.set_frame_rate(10)
+  for height in [4, 2, 1, 3, 1, 4] {
+    throw_all(tab, [height])
+    expect tab.count(css(".losing")) == 0 and not tab.has_text(css("main"), "lost the market")
+  }
+
+  expect becomes_true(5s, () => tab.is_visible("Throw 2, the King, lost the market."))
+  tab.press_in("Go back there", "space")
+  throw_all(tab, [1])
+  expect thrown(tab) == "4 1"
+}
+
+test "the day's market has no next one to offer, when it's sold out in practice" {
+  set_time_limit(120s)
+  tab = open_game()
+  tab.set_frame_rate(10)
+  tab.click("Sound")
+  choose_market(tab, "Catch of the Day")
+  tab.press("h")
+  throw_all(tab, stalls.all(Date { year: 2027, month: 3, day: 1 })[7].market.solution)
+  expect becomes_true(5s, () => tab.is_visible("Sold out in practice"))
+  expect buttons(tab) == ["Play again"]
 }
