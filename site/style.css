@@ -50,7 +50,8 @@ h2 { margin: 0; font-size: 1.3rem; font-family: var(--font-heading); }
 /* On a phone that's on its side, the controls go beside the scene. */
 @media (max-height: 500px) and (orientation: landscape) {
   .stall { display: grid; grid-template-columns: 1fr 1fr; background: var(--panel); }
-  .stage { display: grid; grid-row: span 2; }
+  /* A scene that filled this would be cropped at the sides, so the scores get the room above it. */
+  .stage { display: grid; align-content: end; grid-row: span 2; }
 }
 
 @media (prefers-reduced-motion: reduce) {

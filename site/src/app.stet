@@ -1,5 +1,4 @@
 import ./best { BestStreak }
-import ./chart { AimedArc, Chart, LosingArc, Playhead }
 import ./controls { Controls }
 import ./game
 import ./picker { Picker }
@@ -8,6 +7,7 @@ import ./scene { Scene }
 import ./scoreboard { Commentary, Scoreboard }
 import ./sound
 import ./speaker { Speaker, WebSpeaker }
+import ./this_round { ThisRound }
 import ./toolbar { Toolbar }
 
 with Speaker = WebSpeaker {}
@@ -31,14 +31,4 @@ view Page() {
     <BestStreak/>
     <Picker/>
   </main>
-}
-
-view ThisRound() {
-  <section id="this-round" class="panel" aria-label="This round">
-    <Chart round={game.round}>
-      <Playhead time={game.play.time()}/>
-      if game.losing_throw is some(fish) { <LosingArc round={game.round} fish={fish}/> }
-      if game.aim is some(height) { <AimedArc round={game.round} height={height}/> }
-    </Chart>
-  </section>
 }

@@ -1,4 +1,10 @@
-.chart { display: grid; grid-template-columns: 3.4rem minmax(0, 1fr); gap: 4px 0; }
+.chart {
+  --beats: minmax(calc(var(--columns) * var(--least-column)), 1fr);
+  display: grid;
+  grid-template-columns: 3.4rem var(--beats);
+  gap: 4px 0;
+}
+
 .chart > :first-child { grid-column: 2; }
 .label { padding-top: 3px; font-size: 0.75rem; color: var(--faint); }
 
@@ -53,10 +59,10 @@ abbr {
 .thrown abbr { color: var(--skin); background: none; border-color: transparent; }
 
 @media (max-width: 720px) {
-  .chart { grid-template-columns: minmax(0, 1fr); }
+  .chart { grid-template-columns: var(--beats); }
   .chart > :first-child { grid-column: 1; }
   .label { display: none; }
-  abbr { height: 1.15rem; max-width: 1.15rem; border-width: 1px; font-size: 0.6rem; }
-  li small { font-size: 0.62rem; }
-  .ice-row { min-height: 2rem; }
+  .fitted abbr { height: 1.15rem; max-width: 1.15rem; border-width: 1px; font-size: 0.6rem; }
+  .fitted li small { font-size: 0.62rem; }
+  .fitted .ice-row { min-height: 2rem; }
 }

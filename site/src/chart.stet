@@ -76,9 +76,16 @@ pub view Playhead(time: F64) {
   <path class="playhead" d="M{((time + 0.5) * F64(beat_width)).to_fixed(2)} 0V{floor_y}"/>
 }
 
-// The arcs, with each beat's ticket and fish below them.
-pub view Chart(round: Round, children: view() = view() {}) {
-  <div class="chart" style.--columns={columns(round.market)}>
+pub const roomy_column_px = 26
+
+// The arcs, with each beat's ticket and fish below them. A roomy chart doesn't shrink to fit.
+pub view Chart(round: Round, is_roomy: Bool = false, children: view() = view() {}) {
+  <div
+    class="chart"
+    class.fitted={not is_roomy}
+    style.--columns={columns(round.market)}
+    style.--least-column="{if is_roomy { roomy_column_px } else { 0 }}px"
+  >
     <Arcs round={round}>children()</Arcs>
     <span class="label">"Tickets"</span>
     <Tickets round={round}/>

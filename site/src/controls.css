@@ -69,8 +69,13 @@
 @media (hover: none) { .throw kbd { display: none; } }
 
 @media (max-width: 960px), (max-height: 500px) {
-  .controls { grid-template-columns: 4.1rem minmax(0, 2fr) minmax(0, 3fr); gap: 12px 8px; padding: 14px 8px 10px; }
+  .controls { grid-template-columns: 4.3rem minmax(6.5rem, 2fr) minmax(0, 4fr); gap: 12px 6px; padding: 14px 8px 10px; }
   .controls > :global(.aids), .hand, .throw { grid-row: 2; }
   .controls > :global(.rail) { grid-column: 1 / -1; }
   .held { height: 5.2rem; grid-template-columns: 6rem; justify-items: center; padding: 4px; }
+}
+
+@media (max-width: 720px), (max-height: 500px) {
+  .throw { padding-inline: 4px; white-space: normal; }
+  .throw b { font-size: 1.25rem; }
 }

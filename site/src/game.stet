@@ -39,8 +39,11 @@ pub live has_receipt = @is_playing and @round.is_over()
 pub live hint = if @aid == :hint { hints.hint_for(@round) } else { none }
 
 // The throw that lost the market, which is kept back until a hint or the receipt tells of it.
-pub live losing_throw =
-  if @has_receipt or @hint is some(:lost_by(_)) { hints.losing_throw(@round) } else { none }
+pub live losing_throw = if @has_receipt or @hint is some(:lost_by(_)) {
+  hints.losing_throw(@round)
+} else {
+  none
+}
 
 // A record is filed under the stall and the pace, so those have to be what's being played.
 tested claim if @is_playing { @round.market == @stall.market and @play.pace == @pace }

@@ -1,5 +1,5 @@
 // What page tests do as a player would.
-import test_tabs { BrowserTab, becomes_true, css, open_tab, wait }
+import test_tabs { BoundingBox, BrowserTab, becomes_true, css, open_tab, wait }
 
 pub const throw_button = "Hold to throw"
 
@@ -45,3 +45,9 @@ pub fn is_practice(tab: BrowserTab) -> Bool { tab.has_text(css(".scoreboard"), "
 
 // The advice, or the hint that's in its place.
 pub fn advice(tab: BrowserTab) -> Text { tab.texts(css(".commentary span")).join("") }
+
+// Whether all of the inner box is within the outer, to half a pixel.
+pub fn is_inside(inner: BoundingBox, outer: BoundingBox) -> Bool {
+  inner.x >= outer.x - 0.5 and inner.x + inner.width <= outer.x + outer.width + 0.5
+    and inner.y >= outer.y - 0.5 and inner.y + inner.height <= outer.y + outer.height + 0.5
+}

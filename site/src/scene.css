@@ -40,4 +40,3 @@ text { font-weight: 700; text-anchor: middle; }
 
 @media (max-width: 960px) { .scene { aspect-ratio: 2.2 / 1; } }
 @media (max-width: 720px), (max-height: 500px) { .scene { aspect-ratio: 3 / 2; } }
-@media (max-height: 500px) and (orientation: landscape) { .scene { height: 100%; } }

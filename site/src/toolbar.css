@@ -20,3 +20,10 @@ h1 { margin: 0 18px 0 0; font-size: 1.6rem; white-space: nowrap; color: var(--sa
   .extras { grid-area: 1 / 2; margin-left: auto; }
   .segmented button { padding-inline: 8px; font-size: 0.8rem; }
 }
+
+/* A small phone on its side needs the second row's height for its buttons. */
+@media (min-width: 600px) and (max-width: 720px) and (max-height: 500px) {
+  header { display: flex; }
+  h1 { margin-right: 10px; }
+  .extras { margin-left: 0; }
+}
