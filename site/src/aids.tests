@@ -141,6 +141,7 @@ test "the keys do nothing while the help is open, wherever the focus is" {
   tab = open_quiet_game()
   throw_all(tab, [4])
   tab.click("How to play")
+  expect tab.has_text(css(".help"), "makes the round practice, which sets no record")
   for _ in 0..3 {
     tab.press("z")
     tab.press("h")

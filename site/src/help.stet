@@ -25,6 +25,10 @@ pub view Help(on.close) {
         <b>"Look ahead. "</b>
         "Some markets have heights missing, but every one can be sold out. The chart shows all the tickets and all the ice."
       </li>
+      <li>
+        <b>"Practice. "</b>
+        "Take back (Z) undoes a throw. Hint (H) names a ticket, or the throw that lost the market, and Go back there returns to it. Any of them makes the round practice, which sets no record."
+      </li>
     </ol>
     <p>
       "In Rush hour the beat doesn't wait, and each fish leaves on it, ready or not. "
