@@ -7,3 +7,5 @@ h2 { font-size: 1.5rem; }
 ol { display: grid; gap: 6px; margin: 0; padding-left: 1.3rem; }
 b { color: var(--gold); }
 p { margin: 14px 0; color: var(--faint); }
+
+@media (max-width: 720px) { .help { padding: 14px; font-size: 0.82rem; } }
