@@ -2,6 +2,8 @@
 import ./market { Height, Market }
 import ./round { Round }
 
+part proofs/hint
+
 pub type Hint = throw(height: Height) | lost_by(fish: Int)
 
 // Whether some round that begins with these throws sells every ticket.
@@ -21,6 +23,8 @@ spec fn begins_with(all: [Height], first: [Height]) -> Bool {
 
 // It's none once the ice is empty.
 pub fn hint_for(round: Round) -> Hint? {
+  claim terminates
+  claim never panics except ["deep recursion"]  // The search goes two calls deeper for each fish.
   claim match result {
     none => round.throws.size == round.market.ice.size
     some(:throw(height)) => is_soonest_win(round.market, round.throws, height)
@@ -30,6 +34,7 @@ pub fn hint_for(round: Round) -> Hint? {
 
   if round.next_fish() is none { return none }
   if losing_throw(round) is some(fish) { return :lost_by(fish) }
+  proof a_winnable_start_is_tidy(round.market, round.throws)
   :throw(winning_height(round.market, round.throws) else panic("it's winnable, with fish left"))
 }
 
@@ -47,7 +52,13 @@ pub fn losing_throw(round: Round) -> Int? {
       and not is_winnable(round.market, round.throws[..fish + 1])
   }
 
+  proof every_market_starts_winnable(round.market)
   for fish, height in round.throws {
+    invariant is_winnable(round.market, round.throws[..fish])
+
+    proof a_winnable_start_is_tidy(round.market, round.throws[..fish])
+    prove round.throws[..fish] + [height] == round.throws[..fish + 1]
+    proof a_lost_market_stays_lost(round.market, round.throws[..fish + 1], round.throws)
     if not keeps_winnable(round.market, round.throws[..fish], height) { return fish }
   }
 
@@ -55,14 +66,42 @@ pub fn losing_throw(round: Round) -> Int? {
 }
 
 fn winning_height(market: Market, throws: [Height]) -> Height? {
+  proved require throws.size < market.ice.size and is_tidy(market, throws)
+  claim (result is not none) == is_winnable(market, throws)
+  claim if result is some(height) { is_soonest_win(market, throws, height) }
+  decreases (market.ice.size - throws.size, 1)
+
+  proof a_win_has_a_next_throw(market, throws)
   market.heights.first_where(height => keeps_winnable(market, throws, height))
 }
 
 // There are as many fish as tickets, so each has to go to a free ticket of its kind. That leaves
 // few enough ways to try them all.
 fn keeps_winnable(market: Market, throws: [Height], height: Height) -> Bool {
+  proved require throws.size < market.ice.size and is_tidy(market, throws)
+  proved require market.heights.has(height)
+  claim result == is_winnable(market, throws + [height])
+  decreases (market.ice.size - throws.size, 0)
+
+  proof one_more_throw(market, throws, height)
   (fish, beat) = (throws.size, throws.size + height)
   if market.ticket_on(beat) != market.ice[fish] { return false }
   if any earlier, other in throws { earlier + other == beat } { return false }
   fish + 1 == market.ice.size or winning_height(market, throws + [height]) is not none
+}
+
+// Each hint keeps the market winnable, so following them all ends in a round that's sold out. Any
+// other ending has a losing throw for the receipt to name.
+pub proof fn a_round_ends_sold_out_or_with_a_losing_throw(round: Round) {
+  require round.is_over()
+  claim is_winnable(round.market, round.throws) == round.is_run(0, round.market.tickets.size)
+
+  a_winnable_start_is_tidy(round.market, round.throws)
+  if is_tidy(round.market, round.throws) { a_tidy_round_sells_out(round) }
+}
+
+// No round that goes on to sell out is ever called lost on the way.
+pub proof fn a_win_is_never_called_lost(round: Round, ending: Round) {
+  require sells_out_from(ending, round.market, round.throws)
+  claim losing_throw(round) is none
 }

@@ -48,6 +48,8 @@ pub fn advice(tab: BrowserTab) -> Text { tab.texts(css(".commentary span")).join
 
 // Whether all of the inner box is within the outer, to half a pixel.
 pub fn is_inside(inner: BoundingBox, outer: BoundingBox) -> Bool {
-  inner.x >= outer.x - 0.5 and inner.x + inner.width <= outer.x + outer.width + 0.5
-    and inner.y >= outer.y - 0.5 and inner.y + inner.height <= outer.y + outer.height + 0.5
+  inner.x >= outer.x - 0.5
+    and inner.x + inner.width <= outer.x + outer.width + 0.5
+    and inner.y >= outer.y - 0.5
+    and inner.y + inner.height <= outer.y + outer.height + 0.5
 }
