@@ -54,11 +54,10 @@ pub fn losing_throw(round: Round) -> Int? {
 
   proof every_market_starts_winnable(round.market)
   for fish, height in round.throws {
+    // Every earlier throw has kept it winnable.
     invariant is_winnable(round.market, round.throws[..fish])
 
     proof a_winnable_start_is_tidy(round.market, round.throws[..fish])
-    prove round.throws[..fish] + [height] == round.throws[..fish + 1]
-    proof a_lost_market_stays_lost(round.market, round.throws[..fish + 1], round.throws)
     if not keeps_winnable(round.market, round.throws[..fish], height) { return fish }
   }
 

@@ -25,7 +25,6 @@ proof fn a_sold_out_round_is_tidy(ending: Round) {
 
   round.every_fish_is_accounted_for(ending)
   prove ending.is_sold_out()
-  prove ending.airborne().size == 0 and ending.wasted().size == 0
   prove every fish, height in ending.throws {
     ending.is_served(fish + height - ending.market.opening)
   }
@@ -69,11 +68,6 @@ proof fn every_market_starts_winnable(market: Market) {
   }
 }
 
-proof fn a_lost_market_stays_lost(market: Market, first: [Height], all: [Height]) {
-  require begins_with(all, first)
-  claim is_winnable(market, first) or not is_winnable(market, all)
-}
-
 proof fn one_more_throw(market: Market, throws: [Height], height: Height) {
   require throws.size < market.ice.size and is_tidy(market, throws)
 
@@ -91,7 +85,6 @@ proof fn one_more_throw(market: Market, throws: [Height], height: Height) {
       and is_tidy(market, longer)
       and Round.restore(market, longer, market.closing()) is some(ending) {
     a_tidy_round_sells_out(ending)
-    this_ending_wins(ending, market, longer)
   }
 }
 
@@ -101,14 +94,5 @@ proof fn a_win_has_a_next_throw(market: Market, throws: [Height]) {
     == any height in market.heights { is_winnable(market, throws + [height]) }
   claim every height: Height {
     market.heights.has(height) or not is_winnable(market, throws + [height])
-  }
-
-  prove every ending: Round {
-    if sells_out_from(ending, market, throws) {
-      any height in market.heights { is_winnable(market, throws + [height]) }
-    }
-  } by {
-    a_sold_out_round_is_tidy(ending)
-    this_ending_wins(ending, market, throws + [ending.throws[throws.size]])
   }
 }
