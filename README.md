@@ -90,6 +90,7 @@ Practice:
   in hand a fish that has been let go but hasn't left, and Take back then undoes nothing more.
 - The three buttons and their keys give Space back to the big button. They do nothing while the
   fishmonger plays or the help is open, and Z and H do nothing with Ctrl, Alt or Command.
+- The second click of a double click on a market's card doesn't ask for a hint.
 - A screen reader hears each hint and each take back, even one that repeats the last.
 - Where this round's chart doesn't fit, it scrolls sideways and follows the fish in hand. It shows a
   marked losing throw too if there's room for both, and always on the receipt.

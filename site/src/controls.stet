@@ -188,6 +188,11 @@ fn ends_double_click(up: PointerEvent) -> Bool {
     and (first.starter == :your_turn or first.spot.distance_to(up) <= fingertip)
 }
 
+// A market's card can scroll other buttons under the pointer too.
+pub fn ends_double_click_on_card(click: PointerEvent) -> Bool {
+  click.click_count > 0 and @first_click?.starter == :card and ends_double_click(click)
+}
+
 // A switch or a voice command can click but can't hold, so one click starts and another throws.
 fn toggle_hold() {
   if game.play.is_holding() { game.release() } else { press(:nobody) }
