@@ -99,7 +99,8 @@ Practice:
 
 These hold for every market and every series of throws, presses and frames. They're about the rules'
 own files, and stop where the page takes over: no proof covers which of them a click calls, or what's
-drawn from their answers. Apart from the fishmonger's, they say nothing of a call that panics.
+drawn from their answers. Apart from the fishmonger's and the hint's, they say nothing of a call
+that panics.
 
 **Beats and sales** (round.stet, words.stet)
 
@@ -148,6 +149,21 @@ drawn from their answers. Apart from the fishmonger's, they say nothing of a cal
   other time, time alone never throws a fish that hasn't been let go.
 - Pressing, cancelling and pausing leave the round and the beat's time alone.
 
+**Practice** (hint.stet, play.stet)
+
+- A market is called lost exactly when no round that begins with the same throws sells every ticket.
+  The throw that's blamed is the first after which that was so.
+- Otherwise, while there's a fish in hand, the hint is the lowest throw that keeps it winnable. A round
+  that's over and still winnable is sold out, so following the hints sells it out, and any other
+  ending has a losing throw. Turning those into words and marks is only tested.
+- The search for a hint ends, and can't panic unless it runs out of stack, at two calls for each fish.
+- Going back to a fish leaves the play just as it was when the beat waited for that fish, but for being
+  practice, with the button up. Take back goes back one throw, or only keeps in hand a fish that was
+  let go. Hint changes no throw. Both give up a hold and pause a rush, and do nothing when they're off.
+- A hint or a take back makes the round practice, and fixes what may be offered as a record at the
+  round as it stood then. No press, frame, hint or take back changes that afterwards. That the page
+  offers nothing else is only tested.
+
 **The records** (records.stet)
 
 - A record's length is the longest run of sales in its saved throws, or 0 if there's no record that
@@ -177,6 +193,11 @@ The compiler also checks that the page's code saves only through `game.keep_reco
 - When a round is offered to the records, and that the fishmonger's aren't. That it's filed under the
   stall and the pace being played, and that a "New best" holds the record, are `tested claim`s, tried
   after each event of the page tests.
+- Practice on the page: its buttons and keys, when they're off, what a hint and the receipt say and
+  mark, and that the stored records stay as they were. Hints are also compared with playing out every
+  ending of 24 small markets. What a screen reader is told is read from the page's live regions, and
+  nobody has listened to a real one.
+- That the buttons and the bubble fit on a phone, and that the chart follows the fish in hand.
 - Saving, including reloads, two tabs and full storage, and that a damaged record spares the others.
 - That the Best streak panel says so just when the records can't be read.
 - That the pace is remembered, and that choosing it leaves other tabs and the records alone.
@@ -193,17 +214,20 @@ Everything is in site/src, and a view's styles are in the .css file beside it.
 
 | | Files |
 |-|-|
-| The rules, with no vars or views | salmon, market, round, streak, pace, play, records |
-| Lemmas about counting | proofs/round |
+| The rules, with no vars or views | salmon, market, round, streak, pace, play, hint, records |
+| Lemmas about counting and the hint's search | proofs/round, proofs/hint |
 | Other plain code | stalls, demo, flight, words |
 | The state and the clock | game |
 | The scene | scene, backdrop, people, floor, fish |
-| The rest of the page | app, toolbar, scoreboard, controls, rail, receipt, chart, best, picker, help |
+| The rest of the page | app, toolbar, scoreboard, controls, aids, rail, receipt, chart, this_round, best, picker, help |
 | Sound | sound, speaker |
 
 Jugglers know these patterns as siteswaps. A market starts with its ice in order, and is shuffled only
 by swaps that keep its solution good, which is why it can always be won.
 
-The page uses Stet's look, icons, dialog and tooltips. It leaves out widgets/shortcuts, which runs a
-command when a key goes down and so can't time a hold, and widgets/toasts, since news of each beat
-belongs in the scene and is stale by the next.
+The page uses Stet's look, icons, dialog and tooltips, and widgets/shortcuts for Z and H. That runs a
+command when a key goes down, so it can't time a hold of Space. The page leaves out:
+
+- widgets/toasts, since news of each beat belongs in the scene and is stale by the next.
+- extra/undo, since a round is only its throws, so there's no history to keep for a take back.
+- extra/zoomable, since the chart has only to scroll sideways, at one size.
