@@ -26,6 +26,16 @@ With a switch or voice control, one click starts the hold and another ends it.
 - **Take back** (Z) undoes a throw. **Hint** (H) names a ticket to throw to, or else the throw that
   lost the market, and **Go back there** returns to just before it. Any of them makes the round
   practice, which sets no record.
+- **Backwards** makes a second puzzle of a market, with its ice and its tickets both in reverse order
+  and a best streak of its own. It's off where that puzzle would have no answer.
+
+## A question for the owner
+
+Backwards was asked for at any market, with the market's own heights and opening beat. But then First
+Light, Cannery Row and most of the days with heights 1 2 4 5 6 (nearly one day in four) can't be sold
+out in any way, which breaks rule 4 below. At First Light, the only Sockeye would leave the ice on the
+very beat that its ticket is called. Rule 4 is kept, so Backwards is off at just those markets. Should
+they have other heights or another opening beat when they're backwards, so that they can be played?
 
 ## The rules
 
@@ -94,6 +104,21 @@ Practice:
 - A screen reader hears each hint and each take back, even one that repeats the last.
 - Where this round's chart doesn't fit, it scrolls sideways and follows the fish in hand. It shows a
   marked losing throw too if there's room for both, and always on the receipt.
+
+Backwards:
+
+- Backwards starts a new round of the market that's being played or watched, with the ice and the
+  tickets both reversed, and the same heights, sky and opening beat. Pressing it again starts a new
+  round forwards. It gives Space back to the big button, and is off during the opening show.
+- It's also off at a market that no throws could sell out backwards. It then says why, when it's
+  pointed at or pressed, and leaves the round alone.
+- While it's on, the scoreboard, the Best streak panel and Your turn say "Harbor Steps, backwards", and
+  Harbor Steps' card is still the current one.
+- Start over, Play again, Show me, See it done, Your turn and a change of pace stay backwards. A
+  market's card, Next market and a reload go forwards.
+- A backwards market has its own record at each pace. A backwards round never changes a forward
+  record, nor the other way round. The cards, and the market that's offered when the page opens, go by
+  the forward records alone.
 
 ## What's proved
 
