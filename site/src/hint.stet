@@ -1,5 +1,6 @@
 // Whether a market can still be sold out, and so what to throw next or where it was lost.
 import ./market { Height, Market }
+import ./puzzle { begins_with }
 import ./round { Round }
 
 part proofs/hint
@@ -17,10 +18,6 @@ spec fn sells_out_from(ending: Round, market: Market, throws: [Height]) -> Bool 
     and ending.is_run(0, market.tickets.size)
 }
 
-spec fn begins_with(all: [Height], first: [Height]) -> Bool {
-  first.size <= all.size and every fish, height in first { all[fish] == height }
-}
-
 // It's none once the ice is empty.
 pub fn hint_for(round: Round) -> Hint? {
   claim terminates
@@ -34,8 +31,10 @@ pub fn hint_for(round: Round) -> Hint? {
 
   if round.next_fish() is none { return none }
   if losing_throw(round) is some(fish) { return :lost_by(fish) }
-  proof a_winnable_start_is_tidy(round.market, round.throws)
-  :throw(winning_height(round.market, round.throws) else panic("it's winnable, with fish left"))
+  proof winnable_is_solvable(round.market, round.throws)
+  :throw(
+    round.market.puzzle().next_height(round.throws) else panic("it's winnable, with fish left")
+  )
 }
 
 spec fn is_soonest_win(market: Market, throws: [Height], height: Height) -> Bool {
@@ -57,36 +56,12 @@ pub fn losing_throw(round: Round) -> Int? {
     // Every earlier throw has kept it winnable.
     invariant is_winnable(round.market, round.throws[..fish])
 
-    proof a_winnable_start_is_tidy(round.market, round.throws[..fish])
-    if not keeps_winnable(round.market, round.throws[..fish], height) { return fish }
+    proof winnable_is_solvable(round.market, round.throws[..fish])
+    proof winnable_is_solvable(round.market, round.throws[..fish + 1])
+    if not round.market.puzzle().stays_solvable(round.throws[..fish], height) { return fish }
   }
 
   none
-}
-
-fn winning_height(market: Market, throws: [Height]) -> Height? {
-  proved require throws.size < market.ice.size and is_tidy(market, throws)
-  claim (result is not none) == is_winnable(market, throws)
-  claim if result is some(height) { is_soonest_win(market, throws, height) }
-  decreases (market.ice.size - throws.size, 1)
-
-  proof a_win_has_a_next_throw(market, throws)
-  market.heights.first_where(height => keeps_winnable(market, throws, height))
-}
-
-// There are as many fish as tickets, so each has to go to a free ticket of its kind. That leaves
-// few enough ways to try them all.
-fn keeps_winnable(market: Market, throws: [Height], height: Height) -> Bool {
-  proved require throws.size < market.ice.size and is_tidy(market, throws)
-  proved require market.heights.has(height)
-  claim result == is_winnable(market, throws + [height])
-  decreases (market.ice.size - throws.size, 0)
-
-  proof one_more_throw(market, throws, height)
-  (fish, beat) = (throws.size, throws.size + height)
-  if market.ticket_on(beat) != market.ice[fish] { return false }
-  if any earlier, other in throws { earlier + other == beat } { return false }
-  fish + 1 == market.ice.size or winning_height(market, throws + [height]) is not none
 }
 
 // Each hint keeps the market winnable, so following them all ends in a round that's sold out. Any
@@ -95,8 +70,8 @@ pub proof fn a_round_ends_sold_out_or_with_a_losing_throw(round: Round) {
   require round.is_over()
   claim is_winnable(round.market, round.throws) == round.is_run(0, round.market.tickets.size)
 
-  a_winnable_start_is_tidy(round.market, round.throws)
-  if is_tidy(round.market, round.throws) { a_tidy_round_sells_out(round) }
+  winnable_is_solvable(round.market, round.throws)
+  if round.market.puzzle().is_tidy(round.throws) { a_tidy_round_sells_out(round) }
 }
 
 // No round that goes on to sell out is ever called lost on the way.

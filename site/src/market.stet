@@ -3,6 +3,7 @@
 // Fish and tickets are numbered from 0. Fish number n is thrown on beat n, and ticket number n is
 // called on beat `opening + n`.
 import random
+import ./puzzle { Puzzle }
 import ./salmon { Salmon }
 
 pub const top_height = 7
@@ -89,6 +90,10 @@ fn Market.trade(edit self, first: Int, second: Int) {
   @ice.swap(first, second)
   @solution[first] = higher
   @solution[second] = lower
+}
+
+pub fn Market.puzzle(self) -> Puzzle {
+  Puzzle { heights: @heights, opening: @opening, ice: @ice, tickets: @tickets }
 }
 
 // What the customer who's at the counter on this beat wants, if there is one.

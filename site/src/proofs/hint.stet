@@ -1,27 +1,10 @@
-// Why the search in hint.stet finds a way to sell out exactly when there is one.
+// Why a market can be sold out exactly when its puzzle can be solved.
 part of hint
-
-// Whether each of these throws takes its fish to a ticket of its kind, with no other fish.
-spec fn is_tidy(market: Market, throws: [Height]) -> Bool {
-  throws.size <= market.ice.size
-    and (every fish, height in throws { is_fitting(market, fish, height) })
-    and every later in 0..throws.size {
-      every earlier in 0..later { earlier + throws[earlier] != later + throws[later] }
-    }
-}
-
-spec fn is_fitting(market: Market, fish: Int, height: Height) -> Bool {
-  ticket = fish + height - market.opening
-  market.heights.has(height)
-    and 0 <= fish < market.ice.size
-    and 0 <= ticket < market.tickets.size
-    and market.ice[fish] == market.tickets[ticket]
-}
 
 // These two count the fish: each is in the air, sold or wasted, and there's one for each ticket.
 proof fn a_sold_out_round_is_tidy(ending: Round) {
   require ending.is_run(0, ending.market.tickets.size)
-  claim ending.throws.size == ending.market.ice.size and is_tidy(ending.market, ending.throws)
+  claim ending.market.puzzle().is_solved_by(ending.throws)
 
   round.every_fish_is_accounted_for(ending)
   prove ending.is_sold_out()
@@ -31,7 +14,7 @@ proof fn a_sold_out_round_is_tidy(ending: Round) {
 }
 
 proof fn a_tidy_round_sells_out(ending: Round) {
-  require ending.throws.size == ending.market.ice.size and is_tidy(ending.market, ending.throws)
+  require ending.market.puzzle().is_solved_by(ending.throws)
   require ending.beat >= ending.market.opening + ending.market.tickets.size - 1
   claim ending.is_run(0, ending.market.tickets.size)
 
@@ -45,13 +28,26 @@ proof fn a_tidy_round_sells_out(ending: Round) {
   prove ending.is_sold_out()
 }
 
-proof fn a_winnable_start_is_tidy(market: Market, throws: [Height]) {
-  claim if is_winnable(market, throws) { is_tidy(market, throws) }
+proof fn winnable_is_solvable(market: Market, throws: [Height]) {
+  claim is_winnable(market, throws) == market.puzzle().is_solvable(throws)
+  claim if is_winnable(market, throws) { market.puzzle().is_tidy(throws) }
 
+  puzzle.a_solvable_start_is_tidy(market.puzzle(), throws)
   prove every ending: Round {
-    if sells_out_from(ending, market, throws) { is_tidy(market, throws) }
+    if sells_out_from(ending, market, throws) { market.puzzle().is_solvable(throws) }
   } by {
     a_sold_out_round_is_tidy(ending)
+  }
+
+  prove every all: List<Height> {
+    if begins_with(all, throws) and market.puzzle().is_solved_by(all) {
+      is_winnable(market, throws)
+    }
+  } by {
+    if Round.restore(market, all, market.closing()) is some(ending) {
+      a_tidy_round_sells_out(ending)
+      this_ending_wins(ending, market, throws)
+    }
   }
 }
 
@@ -65,34 +61,5 @@ proof fn every_market_starts_winnable(market: Market) {
 
   if Round.restore(market, market.solution, market.closing()) is some(ending) {
     this_ending_wins(ending, market, [])
-  }
-}
-
-proof fn one_more_throw(market: Market, throws: [Height], height: Height) {
-  require throws.size < market.ice.size and is_tidy(market, throws)
-
-  spec longer = throws + [height]
-  claim is_tidy(market, longer)
-    == (is_fitting(market, throws.size, height)
-      and every earlier, other in throws { earlier + other != throws.size + height })
-  claim if is_winnable(market, longer) { is_tidy(market, longer) }
-  claim if longer.size == market.ice.size and is_tidy(market, longer) {
-    is_winnable(market, longer)
-  }
-
-  a_winnable_start_is_tidy(market, longer)
-  if longer.size == market.ice.size
-      and is_tidy(market, longer)
-      and Round.restore(market, longer, market.closing()) is some(ending) {
-    a_tidy_round_sells_out(ending)
-  }
-}
-
-proof fn a_win_has_a_next_throw(market: Market, throws: [Height]) {
-  require throws.size < market.ice.size
-  claim is_winnable(market, throws)
-    == any height in market.heights { is_winnable(market, throws + [height]) }
-  claim every height: Height {
-    market.heights.has(height) or not is_winnable(market, throws + [height])
   }
 }
