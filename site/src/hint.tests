@@ -1,6 +1,6 @@
 import time { Date }
 import ./market { Recipe }
-import ./samples { played }
+import ./samples { every_way, played }
 import ./stalls
 
 const markets = stalls.all(Date { year: 2027, month: 3, day: 1 }).map(stall => stall.market)
@@ -43,12 +43,6 @@ test "following the hints sells out every market" (date: Date) {
   for stall in stalls.all(date) {
     expect played(stall.market, follow_hints(stall.market, [])).is_sold_out()
   }
-}
-
-// Every way to throw this many fish, whether it makes sense or not.
-fn every_way(market: Market, fish: Int) -> List<List<Height>> {
-  if fish == 0 { return [[]] }
-  every_way(market, fish - 1).flat_map(way => market.heights.map(height => way + [height]))
 }
 
 test "at every point of a small market, the hint agrees with playing out every ending" {

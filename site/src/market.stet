@@ -96,6 +96,27 @@ pub fn Market.puzzle(self) -> Puzzle {
   Puzzle { heights: @heights, opening: @opening, ice: @ice, tickets: @tickets }
 }
 
+// This market with its ice and its tickets both in reverse order, if that can be solved. A throw of
+// h turns into one of 2 * opening - h, which may not be among the heights.
+pub fn Market.backwards(self) -> Market? {
+  claim terminates
+  claim never panics except ["deep recursion"]
+  claim if result is some(turned) { turned.is_reverse_of(self) }
+
+  (ice, tickets) = (@ice.reversed(), @tickets.reversed())
+  solution = try Puzzle { ..@puzzle(), ice, tickets }.solve()
+  Market { ..self, ice, tickets, solution }
+}
+
+spec fn Market.is_reverse_of(self, other: Market) -> Bool {
+  last = other.ice.size - 1
+  @heights == other.heights
+    and @opening == other.opening
+    and @ice.size == other.ice.size
+    and (every fish, kind in @ice { kind == other.ice[last - fish] })
+    and every ticket, kind in @tickets { kind == other.tickets[last - ticket] }
+}
+
 // What the customer who's at the counter on this beat wants, if there is one.
 pub fn Market.ticket_on(self, beat: Int) -> Salmon? {
   claim (result is none) == (beat < @opening or beat >= @opening + @tickets.size)

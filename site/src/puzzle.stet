@@ -37,6 +37,15 @@ spec fn Puzzle.is_fitting(self, fish: Int, height: Height) -> Bool {
     and @ice[fish] == @tickets[ticket]
 }
 
+pub fn Puzzle.solve(self) -> List<Height>? {
+  claim (result is not none) == @is_solvable([])
+  claim if result is some(throws) { @is_solved_by(throws) }
+
+  var throws = List<Height>()
+  while throws.size < @ice.size { throws.push(try @next_height(throws)) }
+  throws
+}
+
 // The lowest throw for the next fish that leaves a solution.
 pub fn Puzzle.next_height(self, throws: [Height]) -> Height? {
   proved require throws.size < @ice.size and @is_tidy(throws)

@@ -20,3 +20,9 @@ pub fn played(market: Market, throws: [Height]) -> Round {
   while not (round.awaits_throw() or round.is_over()) { round.strike_beat() }
   round
 }
+
+// Every way to throw this many fish, whether it makes sense or not.
+pub fn every_way(market: Market, fish: Int) -> List<List<Height>> {
+  if fish == 0 { return [[]] }
+  every_way(market, fish - 1).flat_map(way => market.heights.map(height => way + [height]))
+}

@@ -3,9 +3,25 @@ import time { Date }
 import ./market { Heights, Market, Recipe }
 
 pub type Sky = dawn | day | dusk | night
+pub type Direction = forwards | backwards
 
 // Records are saved under the id, so a stall whose recipe changes needs a new one.
-pub data Stall { key id: Text, name: Text, blurb: Text, sky: Sky, market: Market }
+pub data Stall {
+  key id: Text,
+  name: Text,
+  blurb: Text,
+  sky: Sky,
+  market: Market,
+  direction: Direction = :forwards,
+}
+
+// It's none if the market couldn't be sold out that way.
+pub fn Stall.backwards(self) -> Stall? {
+  require @direction == :forwards
+
+  market = try @market.backwards()
+  Stall { ..self, name: "{@name}, backwards", market, direction: :backwards }
+}
 
 pub const first_light = Stall {
   id: "first-light",

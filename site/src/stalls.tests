@@ -75,6 +75,7 @@ test "the blurbs tell the truth" {
   expect is_won_by_nearest_ticket(harbor_steps.market)
   expect not is_won_by_nearest_ticket(cannery_row.market)
   expect ways_to_win(ferry_dock.market) == 1
+  expect ferry_dock.market.backwards().map(turned => ways_to_win(turned)) == 1
 }
 
 test "every day for three years is a new market, which takes juggling and can be won" {
@@ -91,4 +92,32 @@ test "every day for three years is a new market, which takes juggling and can be
 
 test "any date has a market that a search can win" (date: Date) {
   expect ways_to_win(catch_of_the_day(date).market) >= 1
+}
+
+test "a stall that's backwards has its ice and tickets reversed, and its own terms and sky" {
+  turned = harbor_steps.backwards() else panic("Harbor Steps goes backwards")
+  expect initials(turned.market.ice) == "CSKPCKSPSK"
+  expect initials(turned.market.tickets) == "SPCKCSKSKP"
+  expect turned.market.solution == [5, 2, 4, 1, 3, 4, 2, 5, 2, 2]
+  expect terms(turned) == "harbor-steps: heights 12345, opening 3" and turned.sky == :day
+}
+
+test "First Light, Cannery Row and some days can't be sold out backwards" {
+  expect all(today).filter(stall => stall.backwards() is none).map(stall => stall.id)
+    == ["first-light", "cannery-row", "day-2027-03-01"]
+}
+
+test "a day goes backwards even if its own solution can't be turned around" {
+  market = catch_of_the_day(Date { year: 2027, month: 5, day: 16 }).market
+  expect market.heights == [1, 2, 4, 5, 6] and market.solution.any(it => it == 1 or it == 5)
+  turned = market.backwards() else panic("there's another way")
+  expect played(turned, turned.solution).sold() == 18
+}
+
+test "any date can be sold out backwards, unless it has no threes or sevens" (date: Date) {
+  market = catch_of_the_day(date).market
+  expect match market.backwards() {
+    some(turned) => played(turned, turned.solution).sold() == 18
+    none => market.heights == [1, 2, 4, 5, 6]
+  }
 }
