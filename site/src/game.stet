@@ -56,7 +56,7 @@ pub live are_records_unreadable = @saved.is_unreadable
 
 // The round that holds the record for a stall, at the current pace.
 pub fn best_at(place: Stall) -> Round? {
-  @saved.value.best(records.key(place.id, @pace), place.market)
+  @saved.value.best(records.key(place, @pace), place.market)
 }
 
 pub fn is_sold_out(place: Stall) -> Bool { best_at(place)?.is_sold_out() else false }
@@ -184,7 +184,7 @@ fn advance_round(elapsed_ms: Int) {
 // A record is saved as soon as it's set, so it counts even if the round is never finished. If a
 // save has failed, it's tried again at the end of each round, even one that's practice.
 fn keep_record() {
-  (key, latest) = (records.key(@stall.id, @pace), @play.for_the_record())
+  (key, latest) = (records.key(@stall, @pace), @play.for_the_record())
   is_record = latest.best_streak().length > @best_streak
   is_retry = @saved.has_failed and @round.is_over()
   if not (is_record or is_retry) { return }

@@ -4,6 +4,7 @@ import json { Json }
 import ./market { Height, Market }
 import ./pace { Pace }
 import ./round { Round }
+import ./stalls { Stall }
 
 pub data Record { throws: List<Height>, beat: Int }
 Record is Json
@@ -40,10 +41,38 @@ pub proof fn what_is_saved_reads_back(records: Records) {
   proof maps_go_by_entries()
 }
 
-pub fn key(stall_id: Str, pace: Pace) -> Text { "{stall_id}/{pace.name}" }
+pub fn key(stall: Stall, pace: Pace) -> Text {
+  match stall.direction {
+    :forwards => "{stall.id}/{pace.name}"
+    :backwards => "{stall.id}/{pace.name}/backwards"
+  }
+}
 
-pub proof fn each_stall_and_pace_has_its_own_key(a: Str, a_pace: Pace, b: Str, b_pace: Pace) {
-  claim (key(a, a_pace) == key(b, b_pace)) == (a == b and a_pace == b_pace)
+pub proof fn each_stall_and_pace_has_its_own_key(a: Stall, a_pace: Pace, b: Stall, b_pace: Pace) {
+  claim (key(a, a_pace) == key(b, b_pace))
+    == (a.id == b.id and a.direction == b.direction and a_pace == b_pace)
+}
+
+// A backwards round never changes a forward record, nor the other way round.
+pub proof fn the_other_direction_keeps_its_records(
+  records: Records,
+  played: (Stall, Pace),
+  round: Round,
+  other: (Stall, Pace),
+) {
+  require played.0.direction != other.0.direction
+
+  spec kept = key(other.0, other.1)
+  claim after_offer(records, key(played.0, played.1), round).by_key.get(kept)
+    == records.by_key.get(kept)
+
+  each_stall_and_pace_has_its_own_key(played.0, played.1, other.0, other.1)
+}
+
+spec fn after_offer(records: Records, key: Str, round: Round) -> Records {
+  var after = records
+  after.offer(key, round)
+  after
 }
 
 // A record that doesn't fit the market is ignored.
