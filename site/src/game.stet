@@ -65,8 +65,18 @@ pub live best = best_at(@stall)
 pub live best_streak = @best?.best_streak().length else 0
 pub live has_set_record = not @is_practice and @offered is not none and @best == @offered
 
+// The list has only the forward stalls.
+live stall_number = @all_stalls.find_where(place => place.id == @stall.id)
+  else panic("every stall is in the list")
+
 // The stall after the current one, unless that's the last.
-pub live next_stall = @all_stalls.get((@all_stalls.find(@stall) else 0) + 1)
+pub live next_stall = @all_stalls.get(@stall_number + 1)
+
+// The current stall the other way round, unless it couldn't be sold out that way.
+pub live turned_stall: Stall? = match @stall.direction {
+  :forwards => @stall.backwards()
+  :backwards => @all_stalls[@stall_number]
+}
 
 // Someone who comes back is offered the first market that they haven't sold out.
 task pick_up_where_left_off {

@@ -9,6 +9,7 @@ h1 { margin: 0 18px 0 0; font-size: 1.6rem; white-space: nowrap; color: var(--sa
 .actions { margin-left: auto; }
 .ghost { padding-inline: 9px; background: none; }
 .ghost:hover { background: var(--panel); }
+.actions [aria-pressed="true"] { color: var(--ink); background: var(--paper); }
 
 @media (max-width: 1000px) {
   .actions span { position: absolute; width: 1px; overflow: hidden; clip-path: inset(50%); }

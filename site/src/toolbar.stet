@@ -21,6 +21,7 @@ pub view Toolbar() {
         <Icon name={icons.rotate_ccw}/>
       </Tool>
       <Tool label="Show me" on.click={game.watch_solution()}><Icon name={icons.eye}/></Tool>
+      <BackwardsButton/>
       <Tool label="Markets" on.click={show_markets()}><Icon name={icons.store}/></Tool>
     </div>
     <div class="extras">
@@ -45,6 +46,22 @@ view PaceSwitch() {
       <button aria-pressed={pace == game.pace} on.click={game.set_pace(pace)}>{pace.label}</button>
     }
   </div>
+}
+
+view BackwardsButton() {
+  fn press() {
+    if game.turned_stall is some(turned) { game.start(turned) } else { game.focus_big_button() }
+  }
+
+  <Tool
+    label="Backwards"
+    aria-pressed={game.stall.direction == :backwards}
+    aria-disabled={game.turned_stall is none}
+    disabled={game.mode == :welcome}
+    on.click={press()}
+  >
+    <Icon name={icons.arrow_left_right}/>
+  </Tool>
 }
 
 view HelpButton() {
