@@ -42,6 +42,9 @@ h2 { margin: 0; font-size: 1.3rem; font-family: var(--font-heading); }
 .stage { position: relative; }
 .panel { padding: 12px 18px 6px; border-radius: 16px; background: #102a39; }
 
+/* In its usual corner, a toast would cover the big button. */
+.toasts { --toasts-inset: 6rem auto auto 1rem; }
+
 @media (max-width: 720px) {
   main { padding-inline: 6px; }
   .panel { padding-inline: 8px; }

@@ -1,5 +1,5 @@
 // Playing a market backwards, on the page.
-import test_tabs { BrowserTab, becomes_true, css, open_tab, wait }
+import test_tabs { BrowserTab, becomes_true, css, open_tab, role, wait }
 import ./player {
   advice, aim_and_release, choose_market, in_hand, is_practice, open_game, scores, throw_all,
   thrown,
@@ -140,6 +140,48 @@ test "Backwards is off in the opening show, and otherwise takes over from the fi
   expect is_on(tab) and thrown(tab) == "1"
   tab.click("Start over")
   expect is_on(tab) and thrown(tab) == "" and in_hand(tab) == ["Coho"]
+}
+
+test "at a market with no answer backwards, the button says so and leaves the round alone" {
+  name = each("First Light", "Cannery Row", "Catch of the Day")
+  reason = "{name} can't be sold out backwards."
+  tab = open_market(name)
+  throw_all(tab, [4])
+  expect tab.attribute("Backwards", "aria-disabled") == "true"
+  tab.hover("Backwards")
+  wait(1s)
+  expect tab.texts(role(:tooltip)) == [reason]
+  tab.pointer_down()
+  tab.pointer_up()
+  expect tab.has_text(css(".toast"), reason) and title(tab) == name and not is_on(tab)
+  aim_and_release(tab, 2)
+  expect thrown(tab) == "4 2"
+}
+
+test "the reason is clear of the controls, and Space still throws once it's dismissed" {
+  tab = open_market("First Light")
+  tab.hover("Backwards")
+  tab.pointer_down()
+  tab.pointer_up()
+  wait(1s)
+  for (width, height) in [(360, 680), (844, 390)] {
+    tab.resize(width, height)
+    expect not tab.bounding_box(css(".toast")).overlaps(tab.bounding_box(css(".controls")))
+  }
+
+  tab.click("Dismiss")
+  wait(1s)
+  tab.press("space")
+  expect thrown(tab) == "1" and tab.count(css(".toast")) == 0
+}
+
+test "another day's market goes backwards" {
+  tab = open_game()
+  wait(24h)
+  tab.reload()
+  choose_market(tab, "Catch of the Day")
+  tab.click("Backwards")
+  expect title(tab) == "Catch of the Day, backwards" and tab.count(css(".toast")) == 0
 }
 
 const first_light_record = `"first-light/patient":{"throws":[4,1,1,3,1,2],"beat":7}`

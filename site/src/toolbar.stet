@@ -1,4 +1,5 @@
 import icons { Icon }
+import widgets/toasts
 import widgets/tooltips
 import ./game
 import ./help { Help }
@@ -37,6 +38,7 @@ pub view Toolbar() {
       <HelpButton/>
     </div>
     <tooltips.Tooltips/>
+    <toasts.ToastList/>
   </header>
 }
 
@@ -48,15 +50,25 @@ view PaceSwitch() {
   </div>
 }
 
+// Where it's refused, it still hears a press, since a finger gets no tooltip to say why.
 view BackwardsButton() {
+  live is_refused = game.mode != :welcome and game.turned_stall is none
+  live reason = "{game.stall.name} can't be sold out backwards."
+
   fn press() {
-    if game.turned_stall is some(turned) { game.start(turned) } else { game.focus_big_button() }
+    if game.turned_stall is some(turned) {
+      game.start(turned)
+    } else {
+      toasts.show(@reason)
+      game.focus_big_button()
+    }
   }
 
   <Tool
     label="Backwards"
     aria-pressed={game.stall.direction == :backwards}
-    aria-disabled={game.turned_stall is none}
+    aria-disabled={@is_refused}
+    data-tip={if @is_refused { some(@reason) } else { none }}
     disabled={game.mode == :welcome}
     on.click={press()}
   >
