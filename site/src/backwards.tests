@@ -1,8 +1,8 @@
 // Playing a market backwards, on the page.
-import test_tabs { BrowserTab, becomes_true, css, open_tab, role, wait }
+import test_tabs { BoundingBox, BrowserTab, becomes_true, css, open_tab, role, wait }
 import ./player {
-  advice, aim_and_release, choose_market, in_hand, is_practice, open_game, scores, throw_all,
-  thrown,
+  advice, aim_and_release, choose_market, in_hand, is_inside, is_practice, open_game, scores,
+  throw_all, thrown,
 }
 
 with test_tabs
@@ -214,4 +214,35 @@ test "two tabs that play opposite ways at once keep both records, and an older o
     `"harbor-steps/patient":{"throws":[4,4,1,4],"beat":4}`,
     `"harbor-steps/patient/backwards":{"throws":[5,2,4,1],"beat":4}`,
   ])
+}
+
+test "on any screen, Backwards, the big button and the longer name all fit" {
+  set_time_limit(120s)
+  tab = open_backwards("The Salmon Run")
+  tab.click("Rush hour")
+  for (width, height) in [
+    (390, 800), (844, 390), (360, 680), (600, 360), (667, 375), (721, 900), (1001, 768),
+  ] {
+    tab.resize(width, height)
+    window = BoundingBox { x: 0.0, y: 0.0, width: F64(width), height: F64(height) }
+    for button in tab.bounding_boxes(css("header button, #throw")) {
+      expect is_inside(button, window)
+    }
+
+    name = tab.bounding_box(css(".scoreboard h2", text: "The Salmon Run, backwards"))
+    expect is_inside(name, tab.bounding_box(css(".stage")))
+    expect not name.overlaps(tab.bounding_box(css(".scoreboard dl")))
+    expect not tab.overflows_horizontally(css("html, header, .segmented, .scoreboard h2"))
+  }
+}
+
+test "How to play explains Backwards, and still fits a small phone" {
+  tab = open_game()
+  tab.resize(360, 680)
+  tab.click("How to play")
+  wait(1s)
+  expect tab.has_text(css(".help"), "Backwards reverses the ice and the tickets")
+  for part in [css("#help-title"), "Got it"] {
+    expect is_inside(tab.bounding_box(part), tab.bounding_box(css(".help")))
+  }
 }

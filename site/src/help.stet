@@ -29,6 +29,10 @@ pub view Help(on.close) {
         <b>"Practice. "</b>
         "Take back (Z) undoes a throw. Hint (H) names a ticket, or the throw that lost the market, and Go back there returns to it. Any of them makes the round practice, which sets no record."
       </li>
+      <li>
+        <b>"Backwards "</b>
+        "reverses the ice and the tickets, and keeps its own best streak. It's off if there'd be no way to sell out."
+      </li>
     </ol>
     <p>
       "In Rush hour the beat doesn't wait, and each fish leaves on it, ready or not. "
