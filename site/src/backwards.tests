@@ -1,5 +1,7 @@
 // Playing a market backwards, on the page.
-import test_tabs { BoundingBox, BrowserTab, becomes_true, css, open_tab, role, wait }
+import test_tabs {
+  BoundingBox, BrowserTab, becomes_true, css, open_blank_tab, open_tab, role, wait,
+}
 import ./player {
   advice, aim_and_release, choose_market, in_hand, is_inside, is_practice, open_game, scores,
   throw_all, thrown,
@@ -244,5 +246,26 @@ test "How to play explains Backwards, and still fits a small phone" {
   expect tab.has_text(css(".help"), "Backwards reverses the ice and the tickets")
   for part in [css("#help-title"), "Got it"] {
     expect is_inside(tab.bounding_box(part), tab.bounding_box(css(".help")))
+  }
+}
+
+test "a touch screen's larger buttons fit too, and so does the longer name on Your turn" {
+  set_time_limit(120s)
+  tab = open_blank_tab()
+  tab.add_touch_screen()
+  tab.visit("/")
+  tab.click("Rush hour")
+  choose_market(tab, "The Salmon Run")
+  tab.tap("Backwards")
+  tab.tap("Show me")
+  for (width, height) in [
+    (390, 800), (844, 390), (320, 640), (360, 680), (600, 375), (721, 900), (1001, 768),
+    (1366, 650),
+  ] {
+    tab.resize(width, height)
+    window = BoundingBox { x: 0.0, y: 0.0, width: F64(width), height: F64(height) }
+    expect is_inside(tab.bounding_box("Backwards"), window)
+    expect is_inside(tab.bounding_box(css("#your-turn small")), tab.bounding_box("Your turn"))
+    expect not tab.overflows_horizontally(css("html, header, .segmented"))
   }
 }

@@ -57,6 +57,7 @@
 
 .throw b { font: 700 1.4rem var(--font-heading); }
 .throw small { color: inherit; font-size: 0.85rem; }
+#your-turn small { white-space: normal; }
 .throw kbd { justify-self: center; margin-top: 4px; padding: 1px 16px; border: 1px solid; color: inherit; background: none; }
 .throw.down { translate: 0 5px; background: var(--gold); box-shadow: 0 1px 0 #b9821a; }
 .throw[aria-disabled="true"] { opacity: 1; color: var(--paper); background: var(--night); box-shadow: 0 6px 0 #06131c; }

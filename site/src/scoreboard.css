@@ -7,9 +7,8 @@
   text-shadow: 0 1px 3px #06131c99;
 }
 
-hgroup { max-width: 16rem; }
 h2 { margin: 0; font-size: 1.5rem; }
-hgroup p { margin: 2px 0 0; font-size: 0.88rem; line-height: 1.3; color: #dcebf2; }
+hgroup p { max-width: 16rem; margin: 2px 0 0; font-size: 0.88rem; line-height: 1.3; color: #dcebf2; }
 
 dl { display: flex; gap: 26px; margin: 0; text-align: center; }
 dt { font-size: 0.72rem; letter-spacing: 0.08em; text-transform: uppercase; color: #dcebf2; }

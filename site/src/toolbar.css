@@ -5,6 +5,9 @@ h1 { margin: 0 18px 0 0; font-size: 1.6rem; white-space: nowrap; color: var(--sa
 .segmented button { color: var(--faint); }
 .segmented [aria-pressed="true"] { color: var(--ink); background: var(--paper); }
 
+/* With a touch screen's larger type, these wouldn't fit in a row. */
+.segmented button, .actions button { font-size: 0.875rem; }
+
 .actions, .extras { display: flex; }
 .actions { margin-left: auto; }
 .ghost { padding-inline: 9px; background: none; }
@@ -20,6 +23,11 @@ h1 { margin: 0 18px 0 0; font-size: 1.6rem; white-space: nowrap; color: var(--sa
   h1 { margin: 0 0 0 4px; font-size: 1.25rem; }
   .extras { grid-area: 1 / 2; margin-left: auto; }
   .segmented button { padding-inline: 8px; font-size: 0.8rem; }
+}
+
+@media (max-width: 359px) {
+  .segmented button { padding-inline: 4px; }
+  .actions button { padding-inline: 7px; }
 }
 
 /* A small phone on its side needs the second row's height for its buttons. */
