@@ -66,8 +66,8 @@ pub live best_streak = @best?.best_streak().length else 0
 pub live has_set_record = not @is_practice and @offered is not none and @best == @offered
 
 // The list has only the forward stalls.
-live stall_number = @all_stalls.find_where(place => place.id == @stall.id)
-  else panic("every stall is in the list")
+live stall_number =
+  @all_stalls.find_where(place => place.id == @stall.id) else panic("every stall is in the list")
 
 // The stall after the current one, unless that's the last.
 pub live next_stall = @all_stalls.get(@stall_number + 1)

@@ -32,6 +32,13 @@ pub fn hint_for(round: Round) -> Hint? {
   if round.next_fish() is none { return none }
   if losing_throw(round) is some(fish) { return :lost_by(fish) }
   proof winnable_is_solvable(round.market, round.throws)
+  prove every height: Height {
+    is_winnable(round.market, round.throws + [height])
+      == round.market.puzzle().is_solvable(round.throws + [height])
+  } by {
+    winnable_is_solvable(round.market, round.throws + [height])
+  }
+
   :throw(
     round.market.puzzle().next_height(round.throws) else panic("it's winnable, with fish left")
   )

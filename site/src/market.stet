@@ -101,20 +101,28 @@ pub fn Market.puzzle(self) -> Puzzle {
 pub fn Market.backwards(self) -> Market? {
   claim terminates
   claim never panics except ["deep recursion"]
-  claim if result is some(turned) { turned.is_reverse_of(self) }
+  claim if result is some(turned) {
+    turned.ice == @ice.reversed()
+      and turned.tickets == @tickets.reversed()
+      and turned.heights == @heights
+      and turned.opening == @opening
+  }
+
+  // No market is refused that could have been sold out.
+  spec reversed = Puzzle {
+    heights: @heights,
+    opening: @opening,
+    ice: @ice.reversed(),
+    tickets: @tickets.reversed(),
+  }
+
+  claim (result is not none) == reversed.is_solvable([])
 
   (ice, tickets) = (@ice.reversed(), @tickets.reversed())
-  solution = try Puzzle { ..@puzzle(), ice, tickets }.solve()
+  orders = Puzzle { ..@puzzle(), ice, tickets }
+  solution = try orders.solve()
+  proof puzzle.a_solution_serves_everyone(orders, solution)
   Market { ..self, ice, tickets, solution }
-}
-
-spec fn Market.is_reverse_of(self, other: Market) -> Bool {
-  last = other.ice.size - 1
-  @heights == other.heights
-    and @opening == other.opening
-    and @ice.size == other.ice.size
-    and (every fish, kind in @ice { kind == other.ice[last - fish] })
-    and every ticket, kind in @tickets { kind == other.tickets[last - ticket] }
 }
 
 // What the customer who's at the counter on this beat wants, if there is one.

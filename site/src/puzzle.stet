@@ -54,6 +54,7 @@ pub fn Puzzle.next_height(self, throws: [Height]) -> Height? {
     @is_solvable(throws + [height])
       and every other: Height { other >= height or not @is_solvable(throws + [other]) }
   }
+
   decreases (@ice.size - throws.size, 1)
 
   proof a_solution_has_a_next_throw(self, throws)

@@ -69,7 +69,8 @@ pub proof fn the_other_direction_keeps_its_records(
   each_stall_and_pace_has_its_own_key(played.0, played.1, other.0, other.1)
 }
 
-spec fn after_offer(records: Records, key: Str, round: Round) -> Records {
+// The page doesn't call this, which is here for that claim.
+fn after_offer(records: Records, key: Str, round: Round) -> Records {
   var after = records
   after.offer(key, round)
   after
