@@ -63,7 +63,6 @@ pub fn losing_throw(round: Round) -> Int? {
     // Every earlier throw has kept it winnable.
     invariant is_winnable(round.market, round.throws[..fish])
 
-    proof winnable_is_solvable(round.market, round.throws[..fish])
     proof winnable_is_solvable(round.market, round.throws[..fish + 1])
     if not round.market.puzzle().stays_solvable(round.throws[..fish], height) { return fish }
   }
@@ -76,9 +75,6 @@ pub fn losing_throw(round: Round) -> Int? {
 pub proof fn a_round_ends_sold_out_or_with_a_losing_throw(round: Round) {
   require round.is_over()
   claim is_winnable(round.market, round.throws) == round.is_run(0, round.market.tickets.size)
-
-  winnable_is_solvable(round.market, round.throws)
-  if round.market.puzzle().is_tidy(round.throws) { a_tidy_round_sells_out(round) }
 }
 
 // No round that goes on to sell out is ever called lost on the way.

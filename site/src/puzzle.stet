@@ -57,7 +57,6 @@ pub fn Puzzle.next_height(self, throws: [Height]) -> Height? {
 
   decreases (@ice.size - throws.size, 1)
 
-  proof a_solution_has_a_next_throw(self, throws)
   @heights.first_where(height => @stays_solvable(throws, height))
 }
 
@@ -69,7 +68,6 @@ pub fn Puzzle.stays_solvable(self, throws: [Height], height: Height) -> Bool {
   claim result == @is_solvable(throws + [height])
   decreases (@ice.size - throws.size, 0)
 
-  proof one_more_throw(self, throws, height)
   (fish, beat) = (throws.size, throws.size + height)
   if @tickets.get(beat - @opening) != @ice[fish] { return false }
   if any earlier, other in throws { earlier + other == beat } { return false }

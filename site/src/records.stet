@@ -66,6 +66,7 @@ pub proof fn the_other_direction_keeps_its_records(
   claim after_offer(records, key(played.0, played.1), round).by_key.get(kept)
     == records.by_key.get(kept)
 
+  // An offer touches only its own key, and these two differ.
   each_stall_and_pace_has_its_own_key(played.0, played.1, other.0, other.1)
 }
 

@@ -7,7 +7,8 @@ proof fn a_sold_out_round_is_tidy(ending: Round) {
   claim ending.market.puzzle().is_solved_by(ending.throws)
 
   round.every_fish_is_accounted_for(ending)
-  prove ending.is_sold_out()
+
+  // With every ticket sold, no fish is left over to be in the air or wasted.
   prove every fish, height in ending.throws {
     ending.is_served(fish + height - ending.market.opening)
   }
@@ -32,7 +33,6 @@ proof fn winnable_is_solvable(market: Market, throws: [Height]) {
   claim is_winnable(market, throws) == market.puzzle().is_solvable(throws)
   claim if is_winnable(market, throws) { market.puzzle().is_tidy(throws) }
 
-  puzzle.a_solvable_start_is_tidy(market.puzzle(), throws)
   prove every ending: Round {
     if sells_out_from(ending, market, throws) { market.puzzle().is_solvable(throws) }
   } by {
@@ -46,7 +46,6 @@ proof fn winnable_is_solvable(market: Market, throws: [Height]) {
   } by {
     if Round.restore(market, all, market.closing()) is some(ending) {
       a_tidy_round_sells_out(ending)
-      this_ending_wins(ending, market, throws)
     }
   }
 }
