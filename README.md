@@ -124,8 +124,8 @@ Backwards:
 
 These hold for every market and every series of throws, presses and frames. They're about the rules'
 own files, and stop where the page takes over: no proof covers which of them a click calls, or what's
-drawn from their answers. Apart from the fishmonger's and the hint's, they say nothing of a call
-that panics.
+drawn from their answers. Apart from those on the fishmonger, the hint and turning a market
+backwards, they say nothing of a call that panics.
 
 **Beats and sales** (round.stet, words.stet)
 
@@ -174,7 +174,7 @@ that panics.
   other time, time alone never throws a fish that hasn't been let go.
 - Pressing, cancelling and pausing leave the round and the beat's time alone.
 
-**Practice** (hint.stet, play.stet)
+**Practice** (hint.stet, puzzle.stet, play.stet)
 
 - A market is called lost exactly when no round that begins with the same throws sells every ticket.
   The throw that's blamed is the first after which that was so.
@@ -189,12 +189,21 @@ that panics.
   round as it stood then. No press, frame, hint or take back changes that afterwards. That the page
   offers nothing else is only tested.
 
+**Backwards** (market.stet, puzzle.stet, records.stet)
+
+- A backwards market has the ice and the tickets reversed, and the same heights and opening. It has a
+  solution like any other, so what's proved above of the fishmonger, the advice and practice holds too.
+- A market is refused exactly when no throws would bring each fish to a ticket of its kind, one to a
+  ticket. The search for that ends, and can't panic unless it runs out of stack.
+- A round that's offered for a backwards record leaves every forward record as it was, and the other
+  way round. That the page offers it for the direction being played is only tested.
+
 **The records** (records.stet)
 
 - A record's length is the longest run of sales in its saved throws, or 0 if there's no record that
   fits the market.
 - A round with a longer streak becomes the record, chart and all. A tie or a shorter one changes
-  nothing, and no other record is ever touched. No two stalls' ids or paces share a key.
+  nothing, and no other record is ever touched. No two stalls' ids, directions or paces share a key.
 - Records that are written as text read back the same.
 
 The compiler also checks that the page's code saves only through `game.keep_record`,
@@ -222,6 +231,8 @@ The compiler also checks that the page's code saves only through `game.keep_reco
   mark, and that the stored records stay as they were. Hints are also compared with playing out every
   ending of 24 small markets. What a screen reader is told is read from the page's live regions, and
   nobody has listened to a real one.
+- Backwards on the page: the button, the name, what stays backwards, that the cards go by the forward
+  records, and that it all fits, with a mouse or a touch screen. Which of the markets are refused.
 - That the buttons and the bubble fit on a phone, and that the chart follows the fish in hand.
 - Saving, including reloads, two tabs and full storage, and that a damaged record spares the others.
 - That the Best streak panel says so just when the records can't be read.
@@ -229,9 +240,9 @@ The compiler also checks that the page's code saves only through `game.keep_reco
 
 ## What's checked at run time
 
-A recipe makes sense, a market's heights rise, a fish is thrown only when one is due, and a beat never
-strikes past one that is. A slip there would panic. Each saved record is checked against its market
-whenever it's read.
+A recipe makes sense, a market's heights rise, a fish is thrown only when one is due, a beat never
+strikes past one that is, and only a forward stall is turned backwards. A slip there would panic. Each
+saved record is checked against its market whenever it's read.
 
 ## The code
 
@@ -239,8 +250,8 @@ Everything is in site/src, and a view's styles are in the .css file beside it.
 
 | | Files |
 |-|-|
-| The rules, with no vars or views | salmon, market, round, streak, pace, play, hint, records |
-| Lemmas about counting and the hint's search | proofs/round, proofs/hint |
+| The rules, with no vars or views | salmon, market, puzzle, round, streak, pace, play, hint, records |
+| Lemmas about counting and the hint's search | proofs/round, proofs/puzzle, proofs/hint |
 | Other plain code | stalls, demo, flight, words |
 | The state and the clock | game |
 | The scene | scene, backdrop, people, floor, fish |
@@ -248,11 +259,12 @@ Everything is in site/src, and a view's styles are in the .css file beside it.
 | Sound | sound, speaker |
 
 Jugglers know these patterns as siteswaps. A market starts with its ice in order, and is shuffled only
-by swaps that keep its solution good, which is why it can always be won.
+by swaps that keep its solution good, which is why it can always be won. A backwards one gets its
+solution from the search that gives hints.
 
-The page uses Stet's look, icons, dialog and tooltips, and widgets/shortcuts for Z and H. That runs a
-command when a key goes down, so it can't time a hold of Space. The page leaves out:
+The page uses Stet's look, icons, dialog, toasts and tooltips, and widgets/shortcuts for Z and H. That
+runs a command when a key goes down, so it can't time a hold of Space. The page leaves out:
 
-- widgets/toasts, since news of each beat belongs in the scene and is stale by the next.
+- A toast for each beat, since that news belongs in the scene and is stale by the next.
 - extra/undo, since a round is only its throws, so there's no history to keep for a take back.
 - extra/zoomable, since the chart has only to scroll sideways, at one size.
