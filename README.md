@@ -122,10 +122,10 @@ Backwards:
 
 ## What's proved
 
-These hold for every market and every series of throws, presses and frames. They're about the rules'
-own files, and stop where the page takes over: no proof covers which of them a click calls, or what's
-drawn from their answers. Apart from those on the fishmonger, the hint and turning a market
-backwards, they say nothing of a call that panics.
+These hold for every market and every series of throws, presses and frames. They're about the game's
+rules, and stop where the page takes over. No proof covers which rule a click or a key reaches, what's
+drawn, or whether a record gets into the browser's storage. Nor do they rule out a panic, except in the
+fishmonger's play, the search for a hint and turning a market backwards.
 
 **Beats and sales** (round.stet, words.stet)
 
@@ -136,10 +136,10 @@ backwards, they say nothing of a call that panics.
   later throw can't change what happened on a beat, and a ticket isn't counted before its beat.
 - A round is over exactly when every fish has been thrown and has come down, and every ticket has
   been called.
-- The heights that the advice goes by are just those that reach a free ticket of the right kind.
-- Advice to hold names a ticket that's in reach, is the fish's kind, and has nothing coming to it. A
-  fish that's thrown to it is sold, unless a later one is thrown onto its beat. That the rail lights
-  the ticket with that number is only tested.
+- The advice says to hold exactly when just one free ticket of the fish's kind is in reach, and it takes
+  more than a tap. It names that ticket, and a fish that's thrown to it is sold, unless a later one is
+  thrown onto its beat. The other advice, such as "A quick tap is enough", is only tested, and so is
+  that the rail lights the ticket with that number.
 
 **The scores** (round.stet, streak.stet)
 
@@ -185,26 +185,29 @@ backwards, they say nothing of a call that panics.
 - Going back to a fish leaves the play just as it was when the beat waited for that fish, but for being
   practice, with the button up. Take back goes back one throw, or only keeps in hand a fish that was
   let go. Hint changes no throw. Both give up a hold and pause a rush, and do nothing when they're off.
-- A hint or a take back makes the round practice, and fixes what may be offered as a record at the
-  round as it stood then. No press, frame, hint or take back changes that afterwards. That the page
-  offers nothing else is only tested.
+- The first hint or take back makes the round practice. From then on, only what happened before that
+  moment counts towards a record, whatever the player does. That the page saves only that part is only
+  tested.
 
 **Backwards** (market.stet, puzzle.stet, records.stet)
 
 - A backwards market has the ice and the tickets reversed, and the same heights and opening. It has a
   solution like any other, so what's proved above of the fishmonger, the advice and practice holds too.
-- A market is refused exactly when no throws would bring each fish to a ticket of its kind, one to a
-  ticket. The search for that ends, and can't panic unless it runs out of stack.
-- A round that's offered for a backwards record leaves every forward record as it was, and the other
-  way round. That the page offers it for the direction being played is only tested.
+- A market can be turned backwards exactly when some throws would then bring each fish to its own ticket
+  of the right kind. The search for them ends, and can't panic unless it runs out of stack.
+- Setting a backwards record leaves every forward record as it was, and the other way round. That the
+  button starts the reversed market, and that its rounds are filed as backwards, are only tested.
 
 **The records** (records.stet)
 
 - A record's length is the longest run of sales in its saved throws, or 0 if there's no record that
   fits the market.
 - A round with a longer streak becomes the record, chart and all. A tie or a shorter one changes
-  nothing, and no other record is ever touched. No two stalls' ids, directions or paces share a key.
-- Records that are written as text read back the same.
+  nothing, and no other record is ever touched.
+- Each market has a separate record for each direction and pace, so long as no two markets have the
+  same id. The ids are only tested.
+- Records that are written as text read back the same. That doesn't prove that they're kept: REVIEWS.md
+  has a case where a tab stops saving them.
 
 The compiler also checks that the page's code saves only through `game.keep_record`,
 `game.remember_pace` and `sound.toggle`. (app.stet)
