@@ -203,3 +203,61 @@ test "it doesn't say so on a first visit, of an empty set, or of one damaged rec
     expect not says_unreadable(open_with_records(records))
   }
 }
+
+// Throws 4 1 at First Light, whose save fails, and then makes room.
+fn open_with_failed_save() -> BrowserTab {
+  tab = open_game()
+  tab.set_frame_rate(10)
+  tab.set_storage_full(true)
+  throw_all(tab, [4, 1])
+  expect tab.has_text(role(:alert), "couldn't be saved")
+  tab.set_storage_full(false)
+  tab
+}
+
+test "after a failed save, a tab saves its record beside the one that another has saved since" {
+  set_time_limit(120s)
+  (second, first) = (open_game(), open_with_failed_save())
+  choose_market(second, "Harbor Steps")
+  throw_all(second, [4, 4, 1])
+  throw_all(first, [1, 3, 1, 2])
+  wait(2s)
+  expect first.count(role(:alert)) == 0
+  for tab in [first, second] {
+    expect card_records(tab) == ["Sold out", "Best streak 1", "No streak yet"]
+    tab.reload()
+    expect card_records(tab) == ["Sold out", "Best streak 1", "No streak yet"]
+  }
+}
+
+test "after a failed save, a tab doesn't shorten the record that another has saved since" {
+  set_time_limit(120s)
+  (second, first) = (open_game(), open_with_failed_save())
+  throw_all(second, [4, 1, 1, 3, 1, 2])
+  wait(1s)
+  throw_all(first, [1, 1, 1, 1])
+  wait(2s)
+  expect first.is_visible("Closing time") and not first.is_visible("New best")
+  for tab in [first, second] {
+    expect card_records(tab)[0] == "Sold out"
+    tab.reload()
+    expect card_records(tab)[0] == "Sold out"
+  }
+}
+
+test "after a failed save, clearing the site's storage lets the record be saved, and no older one" {
+  set_time_limit(120s)
+  tab = open_game()
+  tab.set_frame_rate(10)
+  choose_market(tab, "Harbor Steps")
+  throw_all(tab, [4, 4, 1])
+  tab.set_storage_full(true)
+  choose_market(tab, "First Light")
+  throw_all(tab, [4, 1])
+  tab.store(:local, "records", none, is_heard: each(true, false))
+  tab.set_storage_full(false)
+  throw_all(tab, [1, 3, 1, 2])
+  wait(1s)
+  tab.reload()
+  expect card_records(tab) == ["Sold out", "No streak yet", "No streak yet"]
+}
