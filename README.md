@@ -69,8 +69,11 @@ Where the brief was silent:
   saved holds for this visit, with no warning, and a choice never changes a tab that's already open.
 - A gap between frames counts as a tenth of a second at most, so a stall slows the game down.
 - A streak is saved as soon as it beats the record, even if the round is never finished. A tie keeps
-  the earlier chart. The fishmonger's own rounds don't count. If a save fails, the page says so, and
-  tries again at the end of each round.
+  the earlier chart. The fishmonger's own rounds don't count.
+- If a save fails, the page says so, and tries again with each new record and at the end of each round.
+  Once there's room, that saves the tab's unsaved records, whatever has been stored or cleared
+  meanwhile. For each, the longer streak is kept, and a tie keeps the one that's stored. A record that
+  was saved and then cleared doesn't come back.
 - A saved record that's damaged is ignored, and the others are kept. If the saved text isn't a set of
   records at all, as when it's cut short, they start afresh, and the next save copies that text to
   "records.unread" in the browser's storage. The Best streak panel says so until a new streak has been
@@ -206,8 +209,10 @@ fishmonger's play, the search for a hint and turning a market backwards.
   nothing, and no other record is ever touched.
 - Each market has a separate record for each direction and pace, so long as no two markets have the
   same id. The ids are only tested.
-- Records that are written as text read back the same. That doesn't prove that they're kept: REVIEWS.md
-  has a case where a tab stops saving them.
+- Merging a tab's unsaved records with the stored ones keeps the longer streak of each, and the stored
+  one in a tie, and leaves the rest alone. That the page merges them with what's really in storage, and
+  saves the result, is only tested.
+- Records that are written as text read back the same.
 
 The compiler also checks that the page's code saves only through `game.keep_record`,
 `game.remember_pace` and `sound.toggle`. (app.stet)
@@ -238,6 +243,8 @@ The compiler also checks that the page's code saves only through `game.keep_reco
   records, and that it all fits, with a mouse or a touch screen. Which of the markets are refused.
 - That the buttons and the bubble fit on a phone, and that the chart follows the fish in hand.
 - Saving, including reloads, two tabs and full storage, and that a damaged record spares the others.
+  What's stored is compared with a model after random series of streaks, full storage, clearing and
+  another tab's saves.
 - That the Best streak panel says so just when the records can't be read.
 - That the pace is remembered, and that choosing it leaves other tabs and the records alone.
 

@@ -261,3 +261,41 @@ test "after a failed save, clearing the site's storage lets the record be saved,
   tab.reload()
   expect card_records(tab) == ["Sold out", "No streak yet", "No streak yet"]
 }
+
+test "damaged text that a tab hasn't heard of is set aside too, after a failed save or not" {
+  tab = if each(true, false) { open_with_failed_save() } else { open_game() }
+  tab.store(:local, "records", cut_short, is_heard: false)
+  tab.click("Start over")
+  throw_all(tab, [4, 1, 1])
+  expect tab.stored(:local, "records.unread") == cut_short and not says_unreadable(tab)
+  expect tab.stored(:local, "records")
+    == saved_text([`"first-light/patient":{"throws":[4,1,1],"beat":3}`])
+}
+
+test "a dismissed notice doesn't return while saves keep failing" {
+  tab = open_with_failed_save()
+  tab.set_storage_full(true)
+  tab.click("Dismiss")
+  throw_all(tab, [1, 3, 1, 2])
+  wait(1s)
+  expect tab.is_visible("Sold out!") and tab.count(role(:alert)) == 0
+}
+
+test "after a failed save, a round that ends has only to beat the record that's still stored" {
+  set_time_limit(120s)
+  tab = open_with_failed_save()
+  tab.store(:local, "records", saved_text([`"first-light/patient":{"throws":[4,1,1,3],"beat":4}`]))
+  tab.set_storage_full(true)
+  throw_all(tab, [1, 1, 1, 1])
+  wait(2s)
+  expect scores(tab)[2] == "3"
+
+  tab.store(:local, "records", none)
+  tab.set_storage_full(false)
+  tab.click("Play again")
+  throw_all(tab, [4, 1, 1, 3, 2, 2])
+  wait(1s)
+  expect tab.is_visible("New best")
+  tab.reload()
+  expect card_records(tab)[0] == "Best streak 3"
+}

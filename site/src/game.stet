@@ -51,8 +51,13 @@ tested claim if @is_playing { @round.market == @stall.market and @play.pace == @
 // A round is only called a new best while nothing longer is on record.
 tested claim if @is_playing and @has_set_record { @round.best_streak().length == @best_streak }
 
-live saved = storage.slot("records", Records {}, from_text: records.from_text)
+const records_key = "records"
+
+live saved = storage.slot(records_key, Records {}, from_text: records.from_text)
 pub live are_records_unreadable = @saved.is_unreadable
+
+// The rounds that set a record in this tab and aren't in storage yet, by their records' keys.
+var unsaved = Map<Text, Round>()
 
 // The round that holds the record for a stall, at the current pace.
 pub fn best_at(place: Stall) -> Round? {
@@ -194,13 +199,27 @@ fn advance_round(elapsed_ms: Int) {
 // A record is saved as soon as it's set, so it counts even if the round is never finished. If a
 // save has failed, it's tried again at the end of each round, even one that's practice.
 fn keep_record() {
-  (key, latest) = (records.key(@stall, @pace), @play.for_the_record())
-  is_record = latest.best_streak().length > @best_streak
-  is_retry = @saved.has_failed and @round.is_over()
-  if not (is_record or is_retry) { return }
+  // This comes first, since it brings up to date the record that the round has to beat.
+  if @round.is_over() and not @unsaved.is_empty() { save_records() }
 
-  @saved.change(it => it.offer(key, latest))
-  if is_record { @offered = latest }
+  latest = @play.for_the_record()
+  if latest.best_streak().length > @best_streak {
+    @unsaved[records.key(@stall, @pace)] = latest
+    @offered = latest
+    save_records()
+  }
+}
+
+// After a failed save, the slot stops following storage, and its `change` refuses to write over
+// what it hasn't seen. So this starts from what's really there.
+fn save_records() {
+  @saved.set(records.merged(stored_records(), @unsaved))
+  if not @saved.has_failed { @unsaved.clear() }
+}
+
+fn stored_records() -> Records {
+  text = Storage.get(:local, records_key) else return Records {}
+  records.from_text(text) else Records {}
 }
 
 // A button that's let go in another window is never reported.

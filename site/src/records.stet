@@ -113,3 +113,25 @@ pub fn Records.offer(edit self, key: Str, round: Round) {
     @by_key[key] = Record { throws: round.throws, beat: round.beat }
   }
 }
+
+// What's stored, with each unsaved round offered under its key.
+pub fn merged(stored: Records, unsaved: Map<Text, Round>) -> Records {
+  claim every key, round in unsaved {
+    if round.best_streak().length > stored.length(key, round.market) {
+      result.best(key, round.market) == round
+    } else {
+      result.by_key.get(key) == stored.by_key.get(key)
+    }
+  }
+  claim every key: Text { unsaved.has(key) or result.by_key.get(key) == stored.by_key.get(key) }
+
+  // Nobody loses a streak, whether it was stored or not.
+  claim every key, round in unsaved {
+    result.length(key, round.market) >= stored.length(key, round.market)
+      and result.length(key, round.market) >= round.best_streak().length
+  }
+
+  var records = stored
+  for key, round in unsaved { records.offer(key, round) }
+  records
+}

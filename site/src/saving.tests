@@ -115,3 +115,7 @@ test "that holds when the other tab's streak is shorter, as long or longer" {
 test "another tab's record doesn't come back once it has been cleared" {
   check_saving([:another_tab_saves(:first_light, 3), :play(:harbor_steps, 1), :clear])
 }
+
+test "a record that's unsaved at one market joins another tab's at the next" {
+  check_saving([:another_tab_saves(:harbor_steps, 1)])
+}
