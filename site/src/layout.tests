@@ -28,6 +28,12 @@ fn misfits(tab: BrowserTab, width: Int, height: Int) -> List<Text> {
     if not is_inside(tab.bounding_box(css(part)), window) { wrong.push("{part} is off screen") }
   }
 
+  // A scene of any other shape would lose its highest throws, or the people at its sides.
+  scene = tab.bounding_box(css(".scene"))
+  if scene.height < 150.0 or not 1.49 <= scene.width / scene.height <= 3.01 {
+    wrong.push("the scene is cropped or tiny")
+  }
+
   if tab.overflows_horizontally(css("html")) { wrong.push("the page scrolls sideways") }
   box = tab.bounding_box(css(".held"))
   if not tab.bounding_boxes(css(".held small, .held b")).all(words => is_inside(words, box)) {
@@ -45,4 +51,24 @@ test "a round starts with the scene, the advice, the tickets and the big button 
   ] {
     expect misfits(tab, width, height) == []
   }
+}
+
+// These have the least that's promised, both sides of each change of layout, and sizes in between.
+const widths = [
+  320, 359, 360, 440, 520, 599, 600, 666, 667, 720, 721, 840, 960, 961, 1000, 1001, 1280, 2560,
+]
+
+const heights = [375, 430, 500, 501, 567, 568, 620, 680, 740, 741, 820, 1440]
+
+test "that holds in any window that's at least 320 by 568, or at least 667 by 375" {
+  set_time_limit(240s)
+  tab = open_salmon_run_backwards("Rush hour", each(false, true))
+  var wrong = List<Text>()
+  for width in widths {
+    for height in heights.filter(it => it >= 568 or width >= 667) {
+      wrong.append(misfits(tab, width, height))
+    }
+  }
+
+  expect wrong == []
 }
