@@ -63,6 +63,8 @@ Where the brief was silent:
   when it began. Keys and switches don't wait.
 - Escape, the help, Markets and leaving the tab all pause. Pausing gives up a hold, but a fish that
   has been let go still leaves on its beat. While a tooltip shows, Escape only closes that.
+- In any window that's at least 320 by 568, or at least 667 by 375, a round starts with the scene, the
+  advice, the tickets and the whole big button on screen. The scene shrinks to make room.
 - Once the ice is empty, the big button says "All thrown", on screen and to a screen reader.
 - The page opens at the pace that was last chosen in this browser, or at Take your time if none can be
   read. Your turn offers the first market that isn't sold out at that pace. A choice that can't be
@@ -230,8 +232,8 @@ The compiler also checks that the page's code saves only through `game.keep_reco
 - That the ice really is out of order, for the seven markets and three years of daily ones, and that
   the kinds come in even shares. That the seven markets and their ids don't change under old records.
 - Everything that's shown or heard. Page tests read back the rail, the scores, the fish in flight, the
-  charts and the receipt, and check the layout at five sizes. The notes are checked through a fake
-  speaker, and nobody has listened to the real ones.
+  charts and the receipt, and check the first screen at about 180 sizes, with a mouse and with a touch
+  screen. The notes are checked through a fake speaker, and nobody has listened to the real ones.
 - When a round is offered to the records, and that the fishmonger's aren't. That it's filed under the
   stall and the pace being played, and that a "New best" holds the record, are `tested claim`s, tried
   after each event of the page tests.

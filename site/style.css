@@ -38,23 +38,28 @@ main {
 
 h2 { margin: 0; font-size: 1.3rem; font-family: var(--font-heading); }
 
-.stall { overflow: hidden; border-radius: 16px; }
-.stage { position: relative; }
+/* The stage gives up whatever height the rest needs. Below the least, the page scrolls instead. */
+.first-screen { display: flex; flex-direction: column; gap: 12px; max-height: max(100svh - 12px, 34.5rem); }
+.stall { display: flex; flex-direction: column; overflow: hidden; border-radius: 16px; background: var(--panel); }
+.stage { position: relative; display: grid; place-items: end center; aspect-ratio: 3 / 1; min-height: 0; container-type: size; }
+
 .panel { padding: 12px 18px 6px; border-radius: 16px; background: #102a39; }
 
 /* In its usual corner, a toast would cover the big button. */
 .toasts { --toasts-inset: 6rem auto auto 1rem; }
 
+@media (max-width: 960px) { .stage { aspect-ratio: 2.2 / 1; } }
+
 @media (max-width: 720px) {
   main { padding-inline: 6px; }
+  .stage { aspect-ratio: 3 / 2; }
   .panel { padding-inline: 8px; }
 }
 
-/* On a phone that's on its side, the controls go beside the scene. */
-@media (max-height: 500px) and (orientation: landscape) {
-  .stall { display: grid; grid-template-columns: 1fr 1fr; background: var(--panel); }
-  /* A scene that filled this would be cropped at the sides, so the scores get the room above it. */
-  .stage { display: grid; align-content: end; grid-row: span 2; }
+/* In a low window, such as a phone that's on its side, the controls go beside the scene. */
+@media (max-height: 500px) and (orientation: landscape), (max-height: 567px) and (min-width: 667px) {
+  .stall { display: grid; grid-template-columns: 1fr 1fr; }
+  .stage { grid-row: span 2; aspect-ratio: auto; }
 }
 
 @media (prefers-reduced-motion: reduce) {

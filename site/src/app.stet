@@ -17,15 +17,17 @@ claim never uses Storage.set except [game.keep_record, game.remember_pace, sound
 
 view Page() {
   <main class="dark" on.keydown={controls.key_down(event)} on.keyup={controls.key_up(event)}>
-    <Toolbar/>
-    <div class="stall">
-      <div class="stage">
-        <Scene/>
-        <Scoreboard/>
-        if game.has_receipt { <Receipt/> }
+    <div class="first-screen">
+      <Toolbar/>
+      <div class="stall">
+        <div class="stage">
+          <Scene/>
+          <Scoreboard/>
+          if game.has_receipt { <Receipt/> }
+        </div>
+        <Commentary/>
+        <Controls/>
       </div>
-      <Commentary/>
-      <Controls/>
     </div>
     <ThisRound/>
     <BestStreak/>

@@ -88,7 +88,7 @@
   .stamp { gap: 1px; padding: 2px 5px 2px 3px; font-size: 0.65rem; }
 }
 
-@media (max-width: 720px), (max-height: 500px) {
+@media (max-width: 720px), (max-height: 567px), (max-width: 960px) and (max-height: 740px) {
   .tickets { height: 4.7rem; }
   .ticket { padding: 0 1.5px; }
   .notch { margin: 0 1.5px; }

@@ -123,7 +123,10 @@ pub fn merged(stored: Records, unsaved: Map<Text, Round>) -> Records {
       result.by_key.get(key) == stored.by_key.get(key)
     }
   }
-  claim every key: Text { unsaved.has(key) or result.by_key.get(key) == stored.by_key.get(key) }
+
+  claim every key: Text {
+    unsaved.has(key) or result.by_key.get(key) == stored.by_key.get(key)
+  }
 
   // Nobody loses a streak, whether it was stored or not.
   claim every key, round in unsaved {

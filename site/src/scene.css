@@ -1,7 +1,8 @@
+/* It fills the stage, unless that would crop its highest throws or the people at its sides. */
 .scene {
   display: block;
-  width: 100%;
-  aspect-ratio: 3 / 1;
+  width: min(100cqw, 300cqh);
+  height: min(100cqh, 100cqw / 1.5);
   user-select: none;
   -webkit-user-select: none;
 }
@@ -37,6 +38,3 @@ text { font-weight: 700; text-anchor: middle; }
   from { transform: rotate(-4deg) skewX(-4deg); }
   to { transform: rotate(4deg) skewX(4deg); }
 }
-
-@media (max-width: 960px) { .scene { aspect-ratio: 2.2 / 1; } }
-@media (max-width: 720px), (max-height: 500px) { .scene { aspect-ratio: 3 / 2; } }

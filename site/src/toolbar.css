@@ -25,13 +25,16 @@ h1 { margin: 0 18px 0 0; font-size: 1.6rem; white-space: nowrap; color: var(--sa
   .segmented button { padding-inline: 8px; font-size: 0.8rem; }
 }
 
+/* These leave room for a scroll bar too. */
+@media (max-width: 374px) { .actions button { padding-inline: 7px; } }
+
 @media (max-width: 359px) {
-  .segmented button { padding-inline: 4px; }
-  .actions button { padding-inline: 7px; }
+  .segmented button { padding-inline: 4px; font-size: 0.75rem; }
+  .actions button { padding-inline: 5px; }
 }
 
-/* A small phone on its side needs the second row's height for its buttons. */
-@media (min-width: 600px) and (max-width: 720px) and (max-height: 500px) {
+/* A low window needs the second row's height for the game. */
+@media (min-width: 600px) and (max-width: 720px) and (max-height: 740px) {
   header { display: flex; }
   h1 { margin-right: 10px; }
   .extras { margin-left: 0; }
