@@ -1,0 +1,149 @@
+// Double clicks whose first click puts something else under the pointer.
+import test_tabs { BoundingBox, BrowserTab, css, open_blank_tab, role, wait }
+import ./player { aim_and_release, choose_market, is_practice, throw_all, thrown }
+
+with test_tabs
+
+type Spot { x: F64, y: F64 }
+
+type Gesture =
+  | one_burst  // Both clicks are sent before the page can answer the first.
+  | clicks(gap: Duration)
+  | taps(gap: Duration)
+
+const gestures: List<Gesture> = [:one_burst, :clicks(0ms), :clicks(100ms), :taps(0ms), :taps(100ms)]
+
+fn open_window(width: Int, height: Int, gesture: Gesture) -> BrowserTab {
+  tab = open_blank_tab()
+  if gesture is :taps(_) { tab.add_touch_screen() }
+  tab.store(:local, "is_sound_on", "false")
+  tab.resize(width, height)
+  tab.visit("/")
+  tab.set_frame_rate(10)
+  click_and_wait(tab, "Your turn")
+  tab
+}
+
+fn click_and_wait(tab: BrowserTab, target: Str) {
+  tab.click(target)
+  wait(600ms)
+}
+
+// A step has to name an element, and this one is at every spot. The help has its backdrop.
+fn surface(tab: BrowserTab) -> Text {
+  css(if is_help_open(tab) { "dialog" } else { "html" })
+}
+
+fn point_at(tab: BrowserTab, spot: Spot) {
+  corner = tab.bounding_box(surface(tab))
+  tab.point_at(surface(tab), spot.x - corner.x, spot.y - corner.y)
+}
+
+fn press_down(tab: BrowserTab, spot: Spot, gesture: Gesture) {
+  if gesture is :taps(_) {
+    corner = tab.bounding_box(surface(tab))
+    tab.finger_down(surface(tab), spot.x - corner.x, spot.y - corner.y)
+  } else {
+    point_at(tab, spot)
+    tab.pointer_down()
+  }
+}
+
+fn let_go(tab: BrowserTab, gesture: Gesture) {
+  if gesture is :taps(_) { tab.finger_up() } else { tab.pointer_up() }
+}
+
+fn click_once(tab: BrowserTab, spot: Spot, gesture: Gesture) {
+  press_down(tab, spot, gesture)
+  let_go(tab, gesture)
+}
+
+fn click_twice(tab: BrowserTab, spot: Spot, gesture: Gesture) {
+  match gesture {
+    :one_burst => {
+      point_at(tab, spot)
+      tab.double_click(surface(tab))
+    }
+    :clicks(gap) | :taps(gap) => {
+      click_once(tab, spot, gesture)
+      wait(gap)
+      click_once(tab, spot, gesture)
+    }
+  }
+
+  wait(1s)
+}
+
+// The middle of the part that two boxes share.
+fn shared_spot(a: BoundingBox, b: BoundingBox) -> Spot {
+  Spot {
+    x: (max(a.x, b.x) + min(a.x + a.width, b.x + b.width)) / 2.0,
+    y: (max(a.y, b.y) + min(a.y + a.height, b.y + b.height)) / 2.0,
+  }
+}
+
+fn middle_of(tab: BrowserTab, target: Str) -> Spot {
+  box = tab.bounding_box(target)
+  shared_spot(box, box)
+}
+
+fn title(tab: BrowserTab) -> Text { tab.texts(css(".scoreboard h2")).join("") }
+fn pace_on(tab: BrowserTab) -> Text { tab.texts(css(`.segmented [aria-pressed="true"]`)).join("") }
+fn is_help_open(tab: BrowserTab) -> Bool { tab.count(role(:dialog)) > 0 }
+
+const markets = role(:button, "Markets")
+
+test "a double click on a card starts that market, whatever scrolls under it, and Space throws" {
+  set_time_limit(120s)
+  gesture = gestures[each(0..gestures.size)]
+  (width, height, market, button) = each(
+    (1280, 800, "First Light", "Hint"),
+    (390, 800, "Harbor Steps", "Backwards"),
+    (360, 680, "First Light", "Rush hour"),
+  )
+  tab = open_window(width, height, gesture)
+  place = tab.bounding_box(button)
+  click_and_wait(tab, markets)
+  card = tab.bounding_box(css("#markets button", showing: market))
+  expect card.overlaps(place)
+  click_twice(tab, shared_spot(card, place), gesture)
+  aim_and_release(tab, 4)
+  expect title(tab) == market and pace_on(tab) == "Take your time"
+  expect thrown(tab) == "4" and not is_practice(tab)
+}
+
+test "a double click on Markets keeps the round, and both clicks on Take back count" {
+  gesture = gestures[each(0..gestures.size)]
+  (width, height) = each((683, 650), (390, 800))
+  tab = open_window(width, height, gesture)
+  throw_all(tab, [4, 1])
+  click_twice(tab, middle_of(tab, markets), gesture)
+  tab.press("space")
+  expect title(tab) == "First Light" and thrown(tab) == "4 1 1"
+  wait(1s)
+  tab.hover("Take back")
+  click_twice(tab, middle_of(tab, "Take back"), gesture)
+  expect thrown(tab) == "4"
+}
+
+test "a double click that closes the help over the big button leaves a rush paused" {
+  gesture = gestures[each(0..gestures.size)]
+  tab = open_window(1280, 800, gesture)
+  tab.click("Rush hour")
+  choose_market(tab, "Harbor Steps")
+  aim_and_release(tab, 4)
+  spot = middle_of(tab, css("#throw"))
+  click_and_wait(tab, "How to play")
+  click_twice(tab, spot, gesture)
+  wait(5s)
+  expect not is_help_open(tab) and thrown(tab) == "4"
+}
+
+test "after a double click on Got it, Space throws in a round that isn't practice" {
+  gesture = gestures[each(0..gestures.size)]
+  tab = open_window(360, 680, gesture)
+  click_and_wait(tab, "How to play")
+  click_twice(tab, middle_of(tab, "Got it"), gesture)
+  tab.press("space")
+  expect not is_help_open(tab) and thrown(tab) == "1" and not is_practice(tab)
+}
