@@ -147,3 +147,96 @@ test "after a double click on Got it, Space throws in a round that isn't practic
   tab.press("space")
   expect not is_help_open(tab) and thrown(tab) == "1" and not is_practice(tab)
 }
+
+// Everything that scrolls the page, opens or closes something, or gives its place to another.
+type Mover =
+  | card(number: Int)
+  | markets
+  | your_turn
+  | how_to_play
+  | got_it
+  | outside_help
+  | dismiss
+  | go_back_there
+
+const movers: List<Mover> = [
+  :card(1), :card(2), :card(3), :card(4), :markets, :your_turn, :how_to_play, :got_it,
+  :outside_help, :dismiss, :go_back_there,
+]
+
+// Starts afresh, with a round under way, and gives the box that's to be clicked.
+fn bring_up(tab: BrowserTab, mover: Mover) -> BoundingBox {
+  tab.set_storage_full(false)
+  for key in ["records", "pace"] { tab.store(:local, key, none) }
+  tab.store(:local, "is_sound_on", "false")
+  tab.reload()
+  tab.press("space")
+  throw_all(tab, [1])
+  target = match mover {
+    :card(number) => {
+      tab.click(markets)
+      css("#markets li:nth-child({number}) button")
+    }
+    :markets => markets
+    :your_turn => {
+      tab.click("Show me")
+      "Your turn"
+    }
+    :how_to_play => "How to play"
+    :got_it | :outside_help => {
+      tab.click("How to play")
+      wait(600ms)
+      tab.hover("Got it")
+      if mover == :got_it { "Got it" } else { css(".first-screen") }
+    }
+    :dismiss => {
+      tab.set_storage_full(true)
+      throw_all(tab, [1])
+      "Dismiss"
+    }
+    :go_back_there => {
+      tab.press("h")
+      "Go back there"
+    }
+  }
+
+  wait(600ms)
+  tab.bounding_box(target)
+}
+
+// How things stand, and then how they do after a tap of Space.
+fn outcome(tab: BrowserTab) -> List<Text> {
+  before = tab.screen()
+  scrolled = tab.bounding_box(css("html")).y
+  tab.press("space")
+  wait(1s)
+  [before, "{scrolled}", tab.screen()]
+}
+
+test "wherever a click puts something else under the pointer, two do just what one does" {
+  set_time_limit(240s)
+  (width, height, gesture) = each(
+    (1280, 800, Gesture.clicks(100ms)),
+    (390, 800, :one_burst),
+    (360, 680, :taps(0ms)),
+    (844, 390, :taps(100ms)),
+  )
+  tab = open_window(width, height, gesture)
+  for mover in movers {
+    box = bring_up(tab, mover)
+    help = if mover == :outside_help { some(tab.bounding_box(css("dialog"))) } else { none }
+    first_spot = if help is none { shared_spot(box, box) } else { Spot { x: 2.0, y: 2.0 } }
+    click_once(tab, first_spot, gesture)
+    wait(1s)
+    buttons = tab.bounding_boxes(css("button")).filter(button => {
+      button.overlaps(box) and not (help?.overlaps(button) else false)
+    })
+
+    after_one = outcome(tab)
+    for spot in [first_spot] + buttons.map(button => shared_spot(box, button)) {
+      _ = bring_up(tab, mover)
+      click_twice(tab, spot, gesture)
+      expect (mover, spot, outcome(tab)) == (mover, spot, after_one)
+    }
+  }
+}
