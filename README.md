@@ -57,10 +57,12 @@ Where the brief was silent:
   that hasn't been aimed goes at the lowest height, and one that's still held goes as it is.
 - A hold goes on until the key, mouse or finger that's keeping it lets go. One that a click started
   can be ended with any of them.
-- A double click doesn't throw. A mouse or finger press on the big button that's over within half a
-  second of a click on Your turn throws nothing, and a rush goes on waiting. The same goes for a press
-  on the spot where a market's card was just clicked. One that's held past the half second counts from
-  when it began. Keys and switches don't wait.
+- When a click or a tap puts something else under the pointer, a second that begins on that spot within
+  half a second does nothing, and leaves the focus alone. The spot reaches 48 pixels each way, and
+  after Your turn it's the whole big button. Quick clicks on a button that stays put each count, and
+  keys and switches don't wait.
+- Such a press on the big button does count if it's held past the half second, from when it began. But
+  if a fish is already aimed or a rush is rolling, its hold starts only when the half second is up.
 - Escape, the help, Markets and leaving the tab all pause. Pausing gives up a hold, but a fish that
   has been let go still leaves on its beat. While a tooltip shows, Escape only closes that.
 - In any window that's at least 320 by 568, or at least 667 by 375, a round starts with the scene, the
@@ -105,7 +107,6 @@ Practice:
   in hand a fish that has been let go but hasn't left, and Take back then undoes nothing more.
 - The three buttons and their keys give Space back to the big button. They do nothing while the
   fishmonger plays or the help is open, and Z and H do nothing with Ctrl, Alt or Command.
-- The second click of a double click on a market's card doesn't ask for a hint.
 - A screen reader hears each hint and each take back, even one that repeats the last.
 - Where this round's chart doesn't fit, it scrolls sideways and follows the fish in hand. It shows a
   marked losing throw too if there's room for both, and always on the receipt.
@@ -222,9 +223,11 @@ The compiler also checks that the page's code saves only through `game.keep_reco
 ## What's only tested
 
 - That the page passes on the keys, the pointer, touch and the browser's frames, and pauses when it
-  should. Each input is tried after each kind of false start, and against the others. Presses are
-  tried on each side of a double click's half second. Three markets are played through in Rush hour on
-  the page.
+  should. Each input is tried after each kind of false start, and against the others. Three markets
+  are played through in Rush hour on the page.
+- Double clicks and double taps. In four windows, two are compared with one on the cards, Markets, Your
+  turn, the help, a notice and Go back there, over each button that comes under them. Presses are tried
+  on each side of the half second.
 - Switches and voice control. The tests send the events that Chromium does for them, and nobody has
   tried a real device.
 - That a player who stops to think for almost a second, and holds by the clock, can sell out the seven
@@ -267,7 +270,7 @@ Everything is in site/src, and a view's styles are in the .css file beside it.
 | Other plain code | stalls, demo, flight, words |
 | The state and the clock | game |
 | The scene | scene, backdrop, people, floor, fish |
-| The rest of the page | app, toolbar, scoreboard, controls, aids, rail, receipt, chart, this_round, best, picker, help |
+| The rest of the page | app, toolbar, scoreboard, controls, double_click, aids, rail, receipt, chart, this_round, best, picker, help |
 | Sound | sound, speaker |
 
 Jugglers know these patterns as siteswaps. A market starts with its ice in order, and is shuffled only

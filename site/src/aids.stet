@@ -1,7 +1,6 @@
 // The buttons and keys for practice.
 import icons { Icon }
 import widgets/shortcuts { Command }
-import ./controls
 import ./game
 import ./play { Aid }
 
@@ -18,15 +17,7 @@ pub view Aids() {
 view AidButton(aid: Aid, label: Str, shortcut: Str, children: view()) {
   live is_on = game.can_ask_for(aid)
 
-  fn press(click: PointerEvent) {
-    if controls.ends_double_click_on_card(click) {
-      game.focus_big_button()
-    } else {
-      game.ask_for(aid)
-    }
-  }
-
-  <button aria-keyshortcuts={shortcut} disabled={not @is_on} on.click={press(event)}>
+  <button aria-keyshortcuts={shortcut} disabled={not @is_on} on.click={game.ask_for(aid)}>
     <span aria-hidden="true">children()<kbd>{shortcut}</kbd></span>
     {label}
   </button>

@@ -84,6 +84,9 @@ test "the forward answer loses backwards, and the receipt's buttons stay backwar
   expect ends_with(tab, "Closing time") and tab.is_visible("0 of 10")
   expect tab.is_visible("Throw 1, the Coho, lost the market.")
   expect tab.stored(:local, "records") is none
+
+  // The receipt has to slide into view first.
+  wait(1s)
   tab.click(each("Play again", "See it done"))
   expect title(tab) == "Harbor Steps, backwards" and in_hand(tab) == ["Coho"]
   choose_market(tab, "Harbor Steps")

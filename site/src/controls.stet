@@ -1,9 +1,9 @@
 // The fish in hand, the rail of tickets, and the one button that the game is played with.
 import ./aids { Aids }
+import ./double_click { Spot }
 import ./fish { FishPicture }
 import ./game
 import ./rail { Rail }
-import ./stalls { Stall }
 
 pub view Controls() {
   <section class="controls" aria-label="Controls">
@@ -39,12 +39,7 @@ view Hand() {
 }
 
 view YourTurnButton() {
-  <button
-    id="your-turn"
-    class="throw"
-    aria-label="Your turn"
-    on.click={start_by_click(game.stall, :your_turn, event)}
-  >
+  <button id="your-turn" class="throw" aria-label="Your turn" on.click={game.start(game.stall)}>
     <b>"Your turn"</b>
     <small>"Play {game.stall.name}"</small>
   </button>
@@ -65,14 +60,17 @@ view ThrowButton() {
     class.down={game.play.is_holding()}
     aria-label={@label}
     aria-disabled={@is_ice_empty}
-    on.pointerdown={if event.button == 0 { press(:pointer(Contact(event))) }}
+    on.pointerdown={if event.button == 0 { press_pointer(event) }}
     // With this handler, the button hears the pointer's release even outside its edges.
     on.pointermove={}
     on.pointerup={
       @ignores_clicks_until = event.time_stamp + click_delay_ms
       lift_pointer(event)
     }
-    on.pointercancel={if holding_contact(event) is not none { game.cancel() }}
+    on.pointercancel={
+      press_pointer.stop()
+      if holding_contact(event) is not none { game.cancel() }
+    }
     on.contextmenu.prevent={}
     on.keydown={if event.key == " " or event.key == "Enter" { press_key(event) }}
     on.click={if event.time_stamp >= @ignores_clicks_until { toggle_hold() }}
@@ -114,22 +112,30 @@ fn press(by: Holder) {
   game.press()
 }
 
-// A place in the window, in pixels.
-type Spot { x: F64, y: F64 }
-
-fn Spot.new(event: PointerEvent) -> Spot { Spot { x: event.client_x, y: event.client_y } }
-
-fn Spot.distance_to(self, event: PointerEvent) -> F64 {
-  max((event.client_x - @x).abs(), (event.client_y - @y).abs())
-}
+fn spot_of(event: PointerEvent) -> Spot { Spot { x: event.client_x, y: event.client_y } }
 
 // How a pointer went down on the button, and how long that had been held by then.
-type Contact { id: Int, spot: Spot, is_weightless: Bool, held_ms: Int }
+type Contact { id: Int, spot: Spot, is_weightless: Bool, held_ms: Int, is_second: Bool }
 
 fn Contact.new(down: PointerEvent) -> Contact {
   is_weightless = down.pressure == 0.0 and not down.touch
   held_ms = if game.play.grip is :holding(so_far) { so_far } else { 0 }
-  Contact { id: down.id, spot: Spot(down), is_weightless, held_ms }
+  is_second = double_click.is_second_press
+  Contact { id: down.id, spot: spot_of(down), is_weightless, held_ms, is_second }
+}
+
+action press_pointer(down: PointerEvent) {
+  restart if running
+
+  // Giving up a hold can't bring back the aim that it replaced, or a fish that a rush took from it.
+  // So if either could happen, a double click's second press waits to see whether it's held.
+  contact = Contact(down)
+  could_do_harm = game.play.grip != :idle or game.play.is_rolling
+  if contact.is_second and could_do_harm and not contact.is_weightless {
+    await until not double_click.is_within_half_second
+  }
+
+  press(:pointer(contact))
 }
 
 // It's none unless this event's pointer is the holder.
@@ -138,13 +144,15 @@ fn holding_contact(event: PointerEvent) -> Contact? {
 }
 
 fn lift_pointer(event: PointerEvent) {
+  press_pointer.stop()
   contact = holding_contact(event) else return
+  ends_double_click = contact.is_second and double_click.is_within_half_second
 
   // Chromium passes on a switch's click as a press that has no pressure and takes no time.
   is_switch = contact.is_weightless and game.play.grip == :holding(contact.held_ms)
   if is_switch and contact.held_ms == 0 {
     @holder = :nobody
-  } else if has_slid_off(contact, event) or (ends_double_click(event) and not is_switch) {
+  } else if has_slid_off(contact, event) or (ends_double_click and not is_switch) {
     game.cancel()
   } else {
     game.release()
@@ -157,40 +165,7 @@ const wobble = 6.0
 // The button sinks when it's held, so being outside it doesn't show that the pointer has moved.
 fn has_slid_off(contact: Contact, up: PointerEvent) -> Bool {
   is_inside = 0.0 <= up.x <= up.width and 0.0 <= up.y <= up.height
-  contact.spot.distance_to(up) > wobble and not is_inside
-}
-
-// These start a round and bring the big button under the pointer, where a second click would throw.
-// Your turn gives it its place, and a market's card scrolls the page back to it.
-pub type Starter = your_turn | card
-
-type FirstClick { starter: Starter, spot: Spot, time_stamp: F64 }
-
-var first_click: FirstClick? = none
-
-pub fn start_by_click(stall: Stall, starter: Starter, click: PointerEvent) {
-  // A key that presses a button sends a click too, with a count of 0.
-  if click.click_count > 0 {
-    @first_click = FirstClick { starter, spot: Spot(click), time_stamp: click.time_stamp }
-  }
-
-  game.start(stall)
-}
-
-const double_click_ms = 500.0
-
-// The two taps of a double tap may be this many pixels apart.
-const fingertip = 48.0
-
-fn ends_double_click(up: PointerEvent) -> Bool {
-  first = @first_click else return false
-  up.time_stamp - first.time_stamp <= double_click_ms
-    and (first.starter == :your_turn or first.spot.distance_to(up) <= fingertip)
-}
-
-// A market's card can scroll other buttons under the pointer too.
-pub fn ends_double_click_on_card(click: PointerEvent) -> Bool {
-  click.click_count > 0 and @first_click?.starter == :card and ends_double_click(click)
+  contact.spot.distance_to(spot_of(up)) > wobble and not is_inside
 }
 
 // A switch or a voice command can click but can't hold, so one click starts and another throws.

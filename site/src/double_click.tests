@@ -4,8 +4,6 @@ import ./player { aim_and_release, choose_market, is_practice, throw_all, thrown
 
 with test_tabs
 
-type Spot { x: F64, y: F64 }
-
 type Gesture =
   | one_burst  // Both clicks are sent before the page can answer the first.
   | clicks(gap: Duration)
@@ -239,4 +237,70 @@ test "wherever a click puts something else under the pointer, two do just what o
       expect (mover, spot, outcome(tab)) == (mover, spot, after_one)
     }
   }
+}
+
+test "a second click is ignored for just half a second, and only on that spot" {
+  tab = open_window(1280, 800, :clicks(0ms))
+  (gap, shift, counts) =
+    each((480ms, 0.0, false), (520ms, 0.0, true), (0ms, 40.0, false), (0ms, 60.0, true))
+  spot = middle_of(tab, "How to play")
+  click_once(tab, spot, :clicks(0ms))
+  wait(gap)
+  click_once(tab, Spot { ..spot, y: spot.y + shift }, :clicks(0ms))
+  expect is_help_open(tab) == not counts
+}
+
+test "quick clicks on buttons that stay put each count, even on two that are side by side" {
+  gesture = each(Gesture.clicks(0ms), :taps(0ms))
+  tab = open_window(390, 800, gesture)
+  throw_all(tab, [4])
+  click_once(tab, middle_of(tab, css("#throw")), gesture)
+  expect thrown(tab) == "4 1"
+
+  // This one is let go before the beat, so the second click starts its aim over.
+  aim_and_release(tab, 2)
+  for _ in 0..2 { click_once(tab, middle_of(tab, css("#throw")), gesture) }
+  wait(1s)
+  hint = tab.bounding_box("Hint")
+  click_once(tab, Spot { x: hint.x + 30.0, y: hint.y - 15.0 }, gesture)
+  click_once(tab, Spot { x: hint.x + 30.0, y: hint.y + 15.0 }, gesture)
+  expect thrown(tab) == "4 1" and tab.count(css(".hinted")) == 1
+}
+
+test "a key or a switch doesn't wait to press what a click has put there" {
+  tab = open_window(1280, 800, :clicks(0ms))
+  place = tab.bounding_box("Hint")
+  click_and_wait(tab, markets)
+  card = tab.bounding_box(css("#markets button", showing: "First Light"))
+  click_once(tab, shared_spot(card, place), :clicks(0ms))
+  if each(true, false) {
+    tab.press_in("Hint", "enter")
+  } else {
+    for event in ["pointerdown", "pointerup", "click"] { tab.fire_event("Hint", event) }
+  }
+
+  expect is_practice(tab)
+}
+
+test "after the help closes, a press on the big button counts only if it's held past the half second" {
+  set_time_limit(120s)
+  gesture = each(Gesture.clicks(0ms), :taps(0ms))
+
+  // The second fish may have been let go, and be waiting for its beat.
+  (is_let_go, hold, throws) =
+    each((false, 300ms, "4"), (false, 1s, "4 4"), (true, 300ms, "4 2"), (true, 600ms, "4 1"))
+  tab = open_window(1280, 800, gesture)
+  tab.click("Rush hour")
+  spot = middle_of(tab, css("#throw"))
+  aim_and_release(tab, 4)
+  if is_let_go { aim_and_release(tab, 2) }
+  tab.click("How to play")
+  if not is_let_go { wait(3s) }
+  click_once(tab, spot, gesture)
+  press_down(tab, spot, gesture)
+  wait(hold)
+  let_go(tab, gesture)
+  tab.press("escape")
+  wait(3s)
+  expect thrown(tab) == throws
 }

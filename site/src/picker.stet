@@ -1,7 +1,6 @@
 // The markets to choose from, each with a small chart of its best streak.
 import icons { Icon }
 import ./chart { Arcs }
-import ./controls
 import ./game
 import ./stalls { Stall }
 
@@ -21,11 +20,7 @@ view Card(stall: Stall) {
   live is_sold_out = game.is_sold_out(stall)
   live heights = stall.market.heights.map(height => "{height}").join(" ")
 
-  <button
-    class="plain"
-    aria-current={stall.id == game.stall.id}
-    on.click={controls.start_by_click(stall, :card, event)}
-  >
+  <button class="plain" aria-current={stall.id == game.stall.id} on.click={game.start(stall)}>
     <b>{stall.name}</b>
     <small>"{@orders} orders · " <span>"heights {@heights}"</span></small>
     if @best is some(best) {
