@@ -34,3 +34,19 @@ test "in a small window, How to play opens at its title each time, and Got it ca
   wait(1s)
   expect tab.is_focused("Got it") and is_in_sight(tab, "Got it")
 }
+
+test "it opens at its title in any window, however it's opened, and Space or Enter then closes it" {
+  set_time_limit(120s)
+  tab = open_game()
+  key = each("space", "enter")
+  for width in [320, 568, 721, 1280] {
+    for height in [240, 320, 400, 480, 568, 800] {
+      tab.resize(width, height)
+      if key == "space" { tab.click("How to play") } else { tab.press_in("How to play", key) }
+      wait(600ms)
+      expect is_at_its_title(tab) and is_in_sight(tab, css(".help :focus"))
+      tab.press(key)
+      expect tab.count(role(:dialog)) == 0 and tab.is_focused("Hold to throw") and thrown(tab) == ""
+    }
+  }
+}
