@@ -67,6 +67,8 @@ Where the brief was silent:
   has been let go still leaves on its beat. While a tooltip shows, Escape only closes that.
 - In any window that's at least 320 by 568, or at least 667 by 375, a round starts with the scene, the
   advice, the tickets and the whole big button on screen. The scene shrinks to make room.
+- How to play opens at its title. Got it, Escape or a click outside closes it, and so does Space or
+  Enter as it opens.
 - Once the ice is empty, the big button says "All thrown", on screen and to a screen reader.
 - The page opens at the pace that was last chosen in this browser, or at Take your time if none can be
   read. Your turn offers the first market that isn't sold out at that pace. A choice that can't be
@@ -246,7 +248,8 @@ The compiler also checks that the page's code saves only through `game.keep_reco
   nobody has listened to a real one.
 - Backwards on the page: the button, the name, what stays backwards, that the cards go by the forward
   records, and that it all fits, with a mouse or a touch screen. Which of the markets are refused.
-- That the buttons and the bubble fit on a phone, and that the chart follows the fish in hand.
+- That the buttons and the bubble fit on a phone, that the chart follows the fish in hand, and that the
+  help opens at its title.
 - Saving, including reloads, two tabs and full storage, and that a damaged record spares the others.
   What's stored is compared with a model after random series of streaks, full storage, clearing and
   another tab's saves.

@@ -3,8 +3,16 @@ import ./fish { FishPicture }
 import ./salmon { Salmon }
 
 pub view Help(on.close) {
+  // These keys do what they would on Got it.
+  fn close_by_key(event: KeyEvent) {
+    if event.key != " " and event.key != "Enter" { return }
+    event.prevent_default()
+    if not event.repeat { on.close() }
+  }
+
   <dialog.Dialog class="help" aria-labelledby="help-title" on.close={on.close()}>
-    <h2 id="help-title">"How to play"</h2>
+    // A dialog scrolls to what has the focus, which would otherwise be the button at its end.
+    <h2 id="help-title" tabindex="-1" autofocus on.keydown={close_by_key(event)}>"How to play"</h2>
     <ul class="kinds">
       for kind in Salmon.all { <li><FishPicture kind={kind}/>{kind.label}</li> }
     </ul>
