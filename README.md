@@ -7,7 +7,7 @@ the early ones have to go high while the later ones slip underneath.
 It's written in Stet, whose pages are experimental. It has been tried only in Chromium.
 
     stet run --watch    # serves it at http://127.0.0.1:8080, with Node 22.15 or later
-    stet test           # runs the tests, some of them in Chromium
+    stet test           # runs the tests, some of them in Chromium. --scripts adds those in test/
     stet prove          # proves the claims
     stet release        # writes the site to site/dist
 
@@ -69,6 +69,8 @@ Where the brief was silent:
   advice, the tickets and the whole big button on screen. The scene shrinks to make room.
 - How to play opens at its title. Got it, Escape or a click outside closes it, and so does Space or
   Enter as it opens.
+- With forced colors, as in a contrast theme, the aimed ticket, its height, its arc and the buttons that
+  are on take the theme's highlight. The scene and the fish keep their own colors.
 - Once the ice is empty, the big button says "All thrown", on screen and to a screen reader.
 - The page opens at the pace that was last chosen in this browser, or at Take your time if none can be
   read. Your turn offers the first market that isn't sold out at that pace. A choice that can't be
@@ -250,6 +252,8 @@ The compiler also checks that the page's code saves only through `game.keep_reco
   records, and that it all fits, with a mouse or a touch screen. Which of the markets are refused.
 - That the buttons and the bubble fit on a phone, that the chart follows the fish in hand, and that the
   help opens at its title.
+- Forced colors, dark and light, by measuring contrast in pictures of the built page. That's Chromium's
+  emulation, and nobody has tried a real Windows theme.
 - Saving, including reloads, two tabs and full storage, and that a damaged record spares the others.
   What's stored is compared with a model after random series of streaks, full storage, clearing and
   another tab's saves.

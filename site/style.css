@@ -65,3 +65,7 @@ h2 { margin: 0; font-size: 1.3rem; font-family: var(--font-heading); }
 @media (prefers-reduced-motion: reduce) {
   *, ::before, ::after { animation: none !important; transition: none !important; }
 }
+
+@media (forced-colors: active) {
+  mark { forced-color-adjust: none; }
+}

@@ -86,10 +86,10 @@ for (const theme of ['dark', 'light']) {
     await tab.space('keyDown')
     await tab.waitFor('#throw', 'Too far?')
     const after = await takePicture(tab)
-    for (const part of ['.slip', '.notch']) {
+    for (const part of ['.ticket', '.notch']) {
       const marked = (await tab.boxes(part)).flatMap((box, index) =>
         hasChanged(before, after, box, 0.15) ? [index + 1] : [])
-      check(marked.join() === '4', `at a height of 4, the marked ${part}s are [${marked}]`)
+      check(marked.join() === '4', `at a height of 4, ${part} is marked at [${marked}]`)
     }
 
     check(await canBeSeen(tab, '.arc.planned', 0.005), "the aimed arc can't be seen")

@@ -66,3 +66,12 @@ abbr {
   .fitted li small { font-size: 0.62rem; }
   .fitted .ice-row { min-height: 2rem; }
 }
+
+/* Forced colors leave an SVG's own alone, though they change what's behind it. */
+@media (forced-colors: active) {
+  .arcs { border-color: CanvasText; }
+  .arc, .arc.wasted, .losing, .playhead { stroke: CanvasText; }
+  .arc.planned { stroke: Highlight; stroke-width: 4; }
+  .playhead { stroke-width: 2; }
+  .served abbr { forced-color-adjust: none; border-color: CanvasText; color: Canvas; background: CanvasText; }
+}

@@ -93,3 +93,8 @@
   .held :global(svg) { width: 5rem; }
   .throw { line-height: 1.2; }
 }
+
+@media (forced-colors: active) {
+  .fuse { outline: 1px solid ButtonText; }
+  .fuse span { background: ButtonText; }
+}

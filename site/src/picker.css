@@ -41,3 +41,10 @@ small span { white-space: nowrap; }
   button { padding: 12px; }
   .blurb { font-size: 0.78rem; }
 }
+
+/* The look would leave the current card in this page's own colors. */
+@media (forced-colors: active) {
+  button { forced-color-adjust: auto; }
+  button[aria-current="true"] { outline: 4px solid Highlight; outline-offset: -4px; }
+  button:focus-visible { outline-offset: 2px; }
+}

@@ -97,3 +97,16 @@
   .stamp { padding: 3px; }
   .stamp span { position: absolute; clip-path: inset(50%); }
 }
+
+/* Forced colors take away backgrounds and shadows, unless they're the theme's own. */
+@media (forced-colors: active) {
+  .slip, .notch { forced-color-adjust: none; color: CanvasText; background: Canvas; box-shadow: inset 0 0 0 1px; }
+  .slip { mask: none; }
+  .slip small { color: inherit; }
+  .slip.blank, .notch.missing { background: Canvas; box-shadow: inset 0 0 0 1px GrayText; }
+  .hinted .slip { box-shadow: inset 0 0 0 4px Highlight; }
+  .aimed .slip, .aimed .slip.blank, .notch.aimed { color: HighlightText; background: Highlight; box-shadow: none; }
+  .fill { top: auto; height: 4px; background: Highlight; }
+  .aimed .fill { background: HighlightText; }
+  .stamp { border: 1px solid; }
+}

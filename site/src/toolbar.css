@@ -39,3 +39,7 @@ h1 { margin: 0 18px 0 0; font-size: 1.6rem; white-space: nowrap; color: var(--sa
   h1 { margin-right: 10px; }
   .extras { margin-left: 0; }
 }
+
+@media (forced-colors: active) {
+  :is(.segmented, .actions, .extras) button[aria-pressed="true"] { color: HighlightText; background: Highlight; }
+}
