@@ -1,4 +1,4 @@
-header { display: flex; align-items: center; }
+header { --tool-padding: 9px; display: flex; align-items: center; }
 h1 { margin: 0 18px 0 0; font-size: 1.6rem; white-space: nowrap; color: var(--salmon); }
 
 .segmented { background: var(--panel); }
@@ -10,7 +10,7 @@ h1 { margin: 0 18px 0 0; font-size: 1.6rem; white-space: nowrap; color: var(--sa
 
 .actions, .extras { display: flex; }
 .actions { margin-left: auto; }
-.ghost { padding-inline: 9px; background: none; }
+.ghost { padding-inline: var(--tool-padding); background: none; }
 .ghost:hover { background: var(--panel); }
 .actions [aria-pressed="true"] { color: var(--ink); background: var(--paper); }
 
@@ -26,11 +26,11 @@ h1 { margin: 0 18px 0 0; font-size: 1.6rem; white-space: nowrap; color: var(--sa
 }
 
 /* These leave room for a scroll bar too. */
-@media (max-width: 374px) { .actions button { padding-inline: 7px; } }
+@media (max-width: 374px) { .actions { --tool-padding: 7px; } }
 
 @media (max-width: 359px) {
   .segmented button { padding-inline: 4px; font-size: 0.75rem; }
-  .actions button { padding-inline: 5px; }
+  .actions { --tool-padding: 5px; }
 }
 
 /* A low window needs the second row's height for the game. */
@@ -42,4 +42,6 @@ h1 { margin: 0 18px 0 0; font-size: 1.6rem; white-space: nowrap; color: var(--sa
 
 @media (forced-colors: active) {
   :is(.segmented, .actions, .extras) button[aria-pressed="true"] { color: HighlightText; background: Highlight; }
+  /* Every button gets a border, which needs room. */
+  .actions button { padding-inline: calc(var(--tool-padding) - 2px); }
 }
