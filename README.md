@@ -29,13 +29,12 @@ With a switch or voice control, one click starts the hold and another ends it.
 - **Backwards** makes a second puzzle of a market, with its ice and its tickets both in reverse order
   and a best streak of its own. It's off where that puzzle would have no answer.
 
-## A question for the owner
+## Limits
 
-Backwards was asked for at any market, with the market's own heights and opening beat. But then First
-Light, Cannery Row and most of the days with heights 1 2 4 5 6 (nearly one day in four) can't be sold
-out in any way, which breaks rule 4 below. At First Light, the only Sockeye would leave the ice on the
-very beat that its ticket is called. Rule 4 is kept, so Backwards is off at just those markets. Should
-they have other heights or another opening beat when they're backwards, so that they can be played?
+- A dismissed notice doesn't return while saves keep failing.
+- A screen reader isn't told what a hold is aimed at.
+- Z and H need a layout that types those letters.
+- Larger default type can push the toolbar off the side.
 
 ## The rules
 
@@ -120,8 +119,9 @@ Backwards:
 - Backwards starts a new round of the market that's being played or watched, with the ice and the
   tickets both reversed, and the same heights, sky and opening beat. Pressing it again starts a new
   round forwards. It gives Space back to the big button, and is off during the opening show.
-- It's also off at a market that no throws could sell out backwards. It then says why, when it's
-  pointed at or pressed, and leaves the round alone.
+- It's also off at a market that no throws could sell out backwards, which are First Light, Cannery Row
+  and nearly one day in four. It then says why, when it's pointed at or pressed, and leaves the round
+  alone.
 - While it's on, the scoreboard, the Best streak panel and Your turn say "Harbor Steps, backwards", and
   Harbor Steps' card is still the current one.
 - Start over, Play again, Show me, See it done, Your turn and a change of pace stay backwards. A
@@ -268,7 +268,8 @@ saved record is checked against its market whenever it's read.
 
 ## The code
 
-Everything is in site/src, and a view's styles are in the .css file beside it.
+The page is in site/src, and a view's styles are in the .css file beside it. The scripts in test/ drive
+Chromium themselves, for what a page test can't do.
 
 | | Files |
 |-|-|

@@ -1,5 +1,8 @@
 # Reviews
 
+Bugs 1 to 7 have been fixed, and the owner has decided the points that were left to them. README.md says
+what holds today.
+
 ## 2027-01-09, at 94f9d5b
 
 Tried on the built page in Chromium, with keys, a mouse and touch, from 320 by 568 to 1920 by 950:
