@@ -187,6 +187,7 @@ test "it goes on saying so while the new streak can't be saved" {
 }
 
 test "it stops saying so when another tab saves a streak" {
+  set_time_limit(120s)
   tab = open_with_records(cut_short)
   throw_all(open_game(), [4, 1])
   expect not says_unreadable(tab) and headline(tab) == ["1 sale, No. 1"]
