@@ -1,9 +1,7 @@
 // Take back and Hint, and the practice that they begin.
-import test_tabs { BoundingBox, BrowserTab, becomes_true, css, open_tab, role, wait }
-import ./player {
-  advice, aim_and_release, choose_market, in_hand, is_inside, is_practice, open_game, scores,
-  throw_all, thrown,
-}
+import test_tabs { BrowserTab, becomes_true, css, open_tab, role, wait }
+import ./player { aim_and_release, choose_market, open_game, throw_all }
+import ./screen { advice, in_hand, is_inside, is_practice, scores, thrown, window_box }
 
 with test_tabs
 
@@ -306,7 +304,7 @@ test "on a phone, upright or sideways, all four buttons and the whole bubble are
   throw_all(tab, [2, 4])
   for (width, height) in [(390, 800), (844, 390), (360, 680), (667, 375), (1024, 768)] {
     tab.resize(width, height)
-    window = BoundingBox { x: 0.0, y: 0.0, width: F64(width), height: F64(height) }
+    window = window_box(width, height)
     big_button = tab.bounding_box("Hold to throw")
     tab.click("Hint")
     wait(500ms)

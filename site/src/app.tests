@@ -1,6 +1,7 @@
 // The button, the keys and the rail.
 import test_tabs { BrowserTab, css, wait }
-import ./player { choose_market, in_hand, open_game, throw_all, throw_button }
+import ./player { choose_market, open_game, throw_all, throw_button }
+import ./screen { in_hand }
 
 with test_tabs
 

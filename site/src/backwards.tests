@@ -1,10 +1,9 @@
 // Playing a market backwards, on the page.
-import test_tabs {
-  BoundingBox, BrowserTab, becomes_true, css, open_blank_tab, open_tab, role, wait,
-}
-import ./player {
-  advice, aim_and_release, choose_market, in_hand, is_inside, is_practice, open_game, scores,
-  throw_all, thrown,
+import test_tabs { BrowserTab, becomes_true, css, open_blank_tab, open_tab, role, wait }
+import ./player { aim_and_release, choose_market, open_game, throw_all }
+import ./samples { first_light_sold_out, saved_text }
+import ./screen {
+  advice, best_chart, in_hand, is_inside, is_practice, scores, thrown, title, window_box,
 }
 
 with test_tabs
@@ -29,10 +28,8 @@ fn open_backwards(name: Str) -> BrowserTab {
   tab
 }
 
-fn title(tab: BrowserTab) -> Text { tab.texts(css(".scoreboard h2")).join("") }
 fn is_on(tab: BrowserTab) -> Bool { tab.attribute("Backwards", "aria-pressed") == "true" }
 fn best(tab: BrowserTab) -> Text { scores(tab)[2] }
-fn best_chart(tab: BrowserTab) -> Text { tab.name_of(css("#best .arcs")) }
 fn harbor_card(tab: BrowserTab) -> Text { tab.texts(css("#markets .record"))[1] }
 
 fn ends_with(tab: BrowserTab, verdict: Str) -> Bool {
@@ -189,14 +186,10 @@ test "another day's market goes backwards" {
   expect title(tab) == "Catch of the Day, backwards" and tab.count(css(".toast")) == 0
 }
 
-const first_light_record = `"first-light/patient":{"throws":[4,1,1,3,1,2],"beat":7}`
-
-fn saved_text(records: [Str]) -> Text { `{"by_key":{` + records.join(",") + "}}" }
-
 test "a reload offers a market forwards, even one that's sold out backwards" {
   set_time_limit(120s)
   tab = open_backwards("Harbor Steps")
-  tab.store(:local, "records", saved_text([first_light_record]))
+  tab.store(:local, "records", saved_text([first_light_sold_out]))
   throw_all(tab, harbor_backwards)
   expect ends_with(tab, "Sold out!")
   tab.reload()
@@ -208,14 +201,14 @@ test "a reload offers a market forwards, even one that's sold out backwards" {
 test "two tabs that play opposite ways at once keep both records, and an older one" {
   set_time_limit(120s)
   (forwards, backwards) = (open_market("Harbor Steps"), open_backwards("Harbor Steps"))
-  forwards.store(:local, "records", saved_text([first_light_record]))
+  forwards.store(:local, "records", saved_text([first_light_sold_out]))
   for fish in 0..4 {
     throw_all(forwards, [harbor_forwards[fish]])
     throw_all(backwards, [harbor_backwards[fish]])
   }
 
   expect forwards.stored(:local, "records") == saved_text([
-    first_light_record,
+    first_light_sold_out,
     `"harbor-steps/patient":{"throws":[4,4,1,4],"beat":4}`,
     `"harbor-steps/patient/backwards":{"throws":[5,2,4,1],"beat":4}`,
   ])
@@ -229,7 +222,7 @@ test "on any screen, Backwards, the big button and the longer name all fit" {
     (390, 800), (844, 390), (360, 680), (600, 360), (667, 375), (721, 900), (1001, 768),
   ] {
     tab.resize(width, height)
-    window = BoundingBox { x: 0.0, y: 0.0, width: F64(width), height: F64(height) }
+    window = window_box(width, height)
     for button in tab.bounding_boxes(css("header button, #throw")) {
       expect is_inside(button, window)
     }
@@ -266,7 +259,7 @@ test "a touch screen's larger buttons fit too, and so does the longer name on Yo
     (1366, 650),
   ] {
     tab.resize(width, height)
-    window = BoundingBox { x: 0.0, y: 0.0, width: F64(width), height: F64(height) }
+    window = window_box(width, height)
     expect is_inside(tab.bounding_box("Backwards"), window)
     expect is_inside(tab.bounding_box(css("#your-turn small")), tab.bounding_box("Your turn"))
     expect not tab.overflows_horizontally(css("html, header, .segmented"))

@@ -1,9 +1,10 @@
 import test_tabs { BrowserTab, css, open_blank_tab, role, wait }
-import ./player { choose_market, open_game, scores, throw_all }
+import ./player { choose_market, open_game, throw_all }
+import ./samples { first_light_one_sale, first_light_sold_out, harbor_one_sale, saved_text }
+import ./screen { best_chart, card_records, scores }
 
 with test_tabs
 
-fn best_chart(tab: BrowserTab) -> Text { tab.name_of(css("#best .arcs")) }
 fn headline(tab: BrowserTab) -> List<Text> { tab.texts(css("#best strong")) }
 
 test "there's no chart until there's a sale" {
@@ -42,26 +43,19 @@ test "two tabs that play at once keep the better streak" {
 
 test "a shorter streak doesn't replace a record that this tab hasn't heard of" {
   tab = open_game()
-  perfect = `{"by_key":{"first-light/patient":{"throws":[4,1,1,3,1,2],"beat":7}}}`
-  tab.store(:local, "records", perfect, is_heard: false)
+  tab.store(:local, "records", saved_text([first_light_sold_out]), is_heard: false)
   throw_all(tab, [4, 1])
   expect headline(tab) == ["All 6 in a row"]
 }
 
-const harbor_record = `"harbor-steps/patient":{"throws":[4,4,1],"beat":3}`
-const one_sale = `"first-light/patient":{"throws":[4,1],"beat":2}`
-
-fn saved_text(records: [Str]) -> Text { `{"by_key":{` + records.join(",") + "}}" }
-fn card_records(tab: BrowserTab) -> List<Text> { tab.texts(css("#markets .record"))[..3] }
-
 test "a damaged record doesn't take the others with it" {
   tab = open_game()
-  damaged = saved_text([harbor_record, `"odd-lots/patient":{"throws":[9],"beat":1}`])
+  damaged = saved_text([harbor_one_sale, `"odd-lots/patient":{"throws":[9],"beat":1}`])
   tab.store(:local, "records", damaged)
   expect card_records(tab) == ["No streak yet", "Best streak 1", "No streak yet"]
 
   throw_all(tab, [4, 1])
-  expect tab.stored(:local, "records") == saved_text([harbor_record, one_sale])
+  expect tab.stored(:local, "records") == saved_text([harbor_one_sale, first_light_one_sale])
   expect tab.stored(:local, "records.replaced") == damaged
   tab.reload()
   expect card_records(tab) == ["Best streak 1", "Best streak 1", "No streak yet"]
@@ -72,18 +66,18 @@ test "the game goes on if what's saved is damaged, and sets that text aside" {
   tab.store(:local, "records", "not a record")
   throw_all(tab, [4, 1])
   expect scores(tab) == ["1/6", "1", "1"]
-  expect tab.stored(:local, "records") == saved_text([one_sale])
+  expect tab.stored(:local, "records") == saved_text([first_light_one_sale])
   expect tab.stored(:local, "records.unread") == "not a record"
 }
 
 test "the game goes on if nothing can be saved, and says so, and keeps the older records" {
   tab = open_game()
-  tab.store(:local, "records", saved_text([harbor_record]))
+  tab.store(:local, "records", saved_text([harbor_one_sale]))
   tab.set_storage_full(true)
   throw_all(tab, [4, 1, 1])
   expect scores(tab) == ["2/6", "2", "2"]
   expect tab.has_text(role(:alert), "couldn't be saved")
-  expect tab.stored(:local, "records") == saved_text([harbor_record])
+  expect tab.stored(:local, "records") == saved_text([harbor_one_sale])
 }
 
 test "a market that was sold out while storage was full is saved when it's sold out again" {
@@ -140,7 +134,7 @@ test "practice saves a streak that couldn't be saved before it, and none of its 
   expect tab.is_visible("Sold out in practice") and tab.count(role(:alert)) == 0
   tab.reload()
   expect card_records(tab)[0] == "Best streak 1"
-  expect tab.stored(:local, "records") == saved_text([one_sale])
+  expect tab.stored(:local, "records") == saved_text([first_light_one_sale])
 }
 
 fn open_with_records(text: Str?) -> BrowserTab {
@@ -200,7 +194,7 @@ test "it says so of any text that isn't a set of records" {
 test "it doesn't say so on a first visit, of an empty set, or of one damaged record" {
   damaged = `"odd-lots/patient":{"throws":[9],"beat":1}`
   expect not says_unreadable(open_with_records(none))
-  for records in [saved_text([]), saved_text([damaged]), saved_text([harbor_record, damaged])] {
+  for records in [saved_text([]), saved_text([damaged]), saved_text([harbor_one_sale, damaged])] {
     expect not says_unreadable(open_with_records(records))
   }
 }

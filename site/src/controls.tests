@@ -1,6 +1,7 @@
 // The ways to hold the button, and how they get along.
 import test_tabs { BrowserTab, css, role, wait }
-import ./player { choose_market, open_game, throw_button, thrown }
+import ./player { choose_market, open_game, throw_button }
+import ./screen { thrown, title }
 
 with test_tabs
 
@@ -231,7 +232,7 @@ test "a double click on Your turn starts the market, and throws nothing" {
   wait(100ms)
   press_mouse(tab, 60ms)
   wait(5s)
-  expect tab.texts(css(".scoreboard h2")) == ["First Light"] and tab.is_visible(throw_button)
+  expect title(tab) == "First Light" and tab.is_visible(throw_button)
   expect is_left_with(tab, "")
 }
 

@@ -1,6 +1,7 @@
 // Double clicks whose first click puts something else under the pointer.
 import test_tabs { BoundingBox, BrowserTab, css, open_blank_tab, role, wait }
-import ./player { aim_and_release, choose_market, is_practice, throw_all, thrown }
+import ./player { aim_and_release, choose_market, throw_all }
+import ./screen { is_practice, pace_on, thrown, title }
 
 with test_tabs
 
@@ -85,8 +86,6 @@ fn middle_of(tab: BrowserTab, target: Str) -> Spot {
   shared_spot(box, box)
 }
 
-fn title(tab: BrowserTab) -> Text { tab.texts(css(".scoreboard h2")).join("") }
-fn pace_on(tab: BrowserTab) -> Text { tab.texts(css(`.segmented [aria-pressed="true"]`)).join("") }
 fn is_help_open(tab: BrowserTab) -> Bool { tab.count(role(:dialog)) > 0 }
 
 const markets = role(:button, "Markets")

@@ -1,6 +1,8 @@
 // Who's playing, the fishmonger or the player, and at which pace.
 import test_tabs { BrowserTab, becomes_true, css, open_blank_tab, open_tab, role, wait }
-import ./player { aim_and_release, in_hand, open_game, scores, throw_all, thrown }
+import ./player { aim_and_release, open_game, throw_all }
+import ./samples { first_light_sold_out, harbor_one_sale, saved_text }
+import ./screen { in_hand, pace_on, scores, thrown }
 
 with test_tabs
 
@@ -51,7 +53,6 @@ test "taking over just as a showing ends isn't undone by the next showing" {
   expect in_hand(tab) == ["Masu"] and scores(tab) == ["1/6", "1", "1"]
 }
 
-fn pace_on(tab: BrowserTab) -> Text { tab.texts(css(`.segmented [aria-pressed="true"]`)).join(" ") }
 fn first_record(tab: BrowserTab) -> Text { tab.texts(css("#markets .record"))[0] }
 
 test "a reload keeps Rush hour and shows its records, and a damaged pace loses none of them" {
@@ -118,8 +119,7 @@ test "choosing a pace leaves another tab's round alone, and its streak is filed 
   wait(1s)
   expect first.is_visible("Sold out!") and scores(first) == ["6/6", "6", "6"]
   expect pace_on(second) == "Rush hour" and first_record(second) == "No streak yet"
-  expect first.stored(:local, "records")
-    == `{"by_key":{"first-light/patient":{"throws":[4,1,1,3,1,2],"beat":7}}}`
+  expect first.stored(:local, "records") == saved_text([first_light_sold_out])
 
   first.click("Play again")
   expect pace_on(first) == "Take your time"
@@ -148,7 +148,7 @@ test "a pace that can't be saved holds for this visit" {
 
 test "the pace and the records are saved apart, and a streak that wasn't saved still says so" {
   tab = open_game()
-  before = `{"by_key":{"harbor-steps/patient":{"throws":[4,4,1],"beat":3}}}`
+  before = saved_text([harbor_one_sale])
   tab.store(:local, "records", before)
   tab.set_storage_full(true)
   throw_all(tab, [4, 1])

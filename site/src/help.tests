@@ -1,5 +1,6 @@
 import test_tabs { BrowserTab, css, role, wait }
-import ./player { is_inside, open_game, thrown }
+import ./player { open_game }
+import ./screen { is_inside, thrown }
 
 with test_tabs
 

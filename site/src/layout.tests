@@ -1,6 +1,7 @@
 // What a round needs is on screen when it starts.
-import test_tabs { BoundingBox, BrowserTab, css, open_blank_tab, wait }
-import ./player { choose_market, in_hand, is_inside }
+import test_tabs { BrowserTab, css, open_blank_tab, wait }
+import ./player { choose_market }
+import ./screen { in_hand, is_inside, window_box }
 
 with test_tabs
 
@@ -22,7 +23,7 @@ fn open_salmon_run_backwards(pace: Str, has_touch_screen: Bool) -> BrowserTab {
 // Says what's wrong in a window of this size.
 fn misfits(tab: BrowserTab, width: Int, height: Int) -> List<Text> {
   tab.resize(width, height)
-  window = BoundingBox { x: 0.0, y: 0.0, width: F64(width), height: F64(height) }
+  window = window_box(width, height)
   var wrong = List<Text>()
   for part in [".scene", ".commentary", ".tickets", ".throw"] {
     if not is_inside(tab.bounding_box(css(part)), window) { wrong.push("{part} is off screen") }

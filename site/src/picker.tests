@@ -1,15 +1,14 @@
-import test_tabs { BrowserTab, css, open_blank_tab, wait }
-import ./player { choose_market, in_hand, open_game, scores, throw_all }
+import test_tabs { css, open_blank_tab, wait }
+import ./player { choose_market, open_game, throw_all }
+import ./screen { card_records, in_hand, scores, title }
 
 with test_tabs
-
-fn card_records(tab: BrowserTab) -> List<Text> { tab.texts(css("#markets .record")) }
 
 test "choosing a market starts it, and Space then throws" {
   tab = open_game()
   throw_all(tab, [4, 1])
   choose_market(tab, "Odd Lots")
-  expect tab.texts(css(".scoreboard h2")) == ["Odd Lots"] and scores(tab) == ["0/12", "0", "0"]
+  expect title(tab) == "Odd Lots" and scores(tab) == ["0/12", "0", "0"]
   expect tab.texts(css(`#markets [aria-current="true"] small`)) == ["12 orders · heights 1 3 5"]
   expect in_hand(tab) == ["Coho"]
 
@@ -27,11 +26,11 @@ test "each card has its own market's record, at the current pace" {
   wait(1s)
   choose_market(tab, "Harbor Steps")
   throw_all(tab, [4, 4, 1, 4])
-  expect card_records(tab)[..3] == ["Sold out", "Best streak 2", "No streak yet"]
+  expect card_records(tab) == ["Sold out", "Best streak 2", "No streak yet"]
   expect tab.name_of(css("#markets li:nth-child(2) .arcs"))
     == "Throws of 4 4 1 4, with a streak of 2"
   tab.click("Rush hour")
-  expect card_records(tab)[..3] == ["No streak yet", "No streak yet", "No streak yet"]
+  expect card_records(tab) == ["No streak yet", "No streak yet", "No streak yet"]
 }
 
 test "the catch of the day goes by the player's own date" {

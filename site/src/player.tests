@@ -1,5 +1,5 @@
 // What page tests do as a player would.
-import test_tabs { BoundingBox, BrowserTab, becomes_true, css, open_tab, wait }
+import test_tabs { BrowserTab, becomes_true, css, open_tab, wait }
 
 pub const throw_button = "Hold to throw"
 
@@ -29,27 +29,6 @@ pub fn throw_all(tab: BrowserTab, heights: [Int]) {
   }
 }
 
-pub fn in_hand(tab: BrowserTab) -> List<Text> { tab.texts(css(".held b")) }
-
-// The height of each throw so far, as the chart has them.
-pub fn thrown(tab: BrowserTab) -> Text { tab.texts(css("#this-round .ice-row small")).join(" ") }
-
-// The figures over the scene, from left to right.
-pub fn scores(tab: BrowserTab) -> List<Text> { tab.texts(css(".scoreboard dd")) }
-
 pub fn choose_market(tab: BrowserTab, name: Str) {
   tab.click(css("#markets button", showing: name))
-}
-
-pub fn is_practice(tab: BrowserTab) -> Bool { tab.has_text(css(".scoreboard"), "Practice") }
-
-// The advice, or the hint that's in its place.
-pub fn advice(tab: BrowserTab) -> Text { tab.texts(css(".commentary span")).join("") }
-
-// Whether all of the inner box is within the outer, to half a pixel.
-pub fn is_inside(inner: BoundingBox, outer: BoundingBox) -> Bool {
-  inner.x >= outer.x - 0.5
-    and inner.x + inner.width <= outer.x + outer.width + 0.5
-    and inner.y >= outer.y - 0.5
-    and inner.y + inner.height <= outer.y + outer.height + 0.5
 }

@@ -1,6 +1,8 @@
 import test_tabs { BrowserTab, becomes_true, css, wait }
 import time { Date }
-import ./player { choose_market, in_hand, is_practice, open_game, scores, throw_all, thrown }
+import ./player { choose_market, open_game, throw_all }
+import ./samples { first_light_sold_out, saved_text }
+import ./screen { in_hand, is_practice, scores, thrown, title }
 import ./stalls
 
 with test_tabs
@@ -16,7 +18,7 @@ test "a perfect round sells out, and leads to the next market" {
     == ["Sold out!", "Customers served 6 of 6", "Longest streak New best 6", "Fish for the cat 0"]
   expect tab.is_focused("Next market")
   tab.press("space")
-  expect tab.texts(css(".scoreboard h2")) == ["Harbor Steps"] and in_hand(tab) == ["King"]
+  expect title(tab) == "Harbor Steps" and in_hand(tab) == ["King"]
   expect lines(tab) == []
 
   tab.reload()
@@ -80,8 +82,7 @@ test "a streak that another tab has since beaten isn't called a new best" {
   tab = open_game()
   tab.set_frame_rate(10)
   throw_all(tab, [4, 1])
-  perfect = `{"by_key":{"first-light/patient":{"throws":[4,1,1,3,1,2],"beat":7}}}`
-  tab.store(:local, "records", perfect)
+  tab.store(:local, "records", saved_text([first_light_sold_out]))
   throw_all(tab, [1, 1, 1, 1])
   wait(2s)
   expect scores(tab)[2] == "6" and lines(tab)[2] == "Longest streak 2"
@@ -102,7 +103,7 @@ test "practice is never a new best, though the record that came before it stays"
   expect scores(tab) == ["6/6", "6", "6"]
   expect buttons(tab) == ["Play again", "Next market"] and tab.is_focused("Play again")
   tab.click("Next market")
-  expect tab.texts(css(".scoreboard h2")) == ["Harbor Steps"]
+  expect title(tab) == "Harbor Steps"
 }
 
 test "Closing time names and marks the losing throw, and only going back there is practice" {

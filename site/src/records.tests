@@ -1,5 +1,5 @@
 import time { Date }
-import ./samples { played, small_market }
+import ./samples { played, saved_text, small_market }
 import ./stalls
 
 test "only a longer streak replaces a record" {
@@ -36,7 +36,7 @@ test "what's saved reads back the same" (records: Records) {
 }
 
 // What would be saved again, after reading these members.
-fn kept(members: Str) -> Text? { json.encode(try from_text(`{"by_key":{` + members + "}}")) }
+fn kept(members: Str) -> Text? { json.encode(try from_text(saved_text([members]))) }
 
 test "a damaged record is left out, and those on either side of it are kept" {
   damaged = each(

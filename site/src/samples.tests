@@ -1,7 +1,9 @@
-// A market that's small enough to work out by hand, for other files' tests.
+// Markets, rounds and saved records, for other files' tests.
 import ./market { Height, Market, Recipe }
 import ./round { Round }
 
+// This one is small enough to work out by hand.
+//
 // Beat      0        1     2     3        4        5     6
 // Thrown    Sockeye  King  Coho  Sockeye  King
 // Ticket                   King  Coho     Sockeye  King  Sockeye
@@ -26,3 +28,10 @@ pub fn every_way(market: Market, fish: Int) -> List<List<Height>> {
   if fish == 0 { return [[]] }
   every_way(market, fish - 1).flat_map(way => market.heights.map(height => way + [height]))
 }
+
+// The text that's stored as "records", with these members.
+pub fn saved_text(records: [Str]) -> Text { `{"by_key":{` + records.join(",") + "}}" }
+
+pub const first_light_one_sale = `"first-light/patient":{"throws":[4,1],"beat":2}`
+pub const first_light_sold_out = `"first-light/patient":{"throws":[4,1,1,3,1,2],"beat":7}`
+pub const harbor_one_sale = `"harbor-steps/patient":{"throws":[4,4,1],"beat":3}`

@@ -1,9 +1,10 @@
 // Whatever happens to the browser's storage, against a model of what should be in it.
 import json
-import test_tabs { BrowserTab, becomes_true, css, role }
+import test_tabs { BrowserTab, becomes_true, role }
 import ./market { Height }
-import ./player { choose_market, open_game, scores, throw_all }
+import ./player { choose_market, open_game, throw_all }
 import ./records { Record, Records }
+import ./screen { scores }
 
 with test_tabs
 

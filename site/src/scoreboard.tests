@@ -1,6 +1,7 @@
 import test_tabs { BrowserTab, becomes_true, css, wait }
 import time { Date }
-import ./player { advice, aim_and_release, choose_market, open_game, scores, throw_all, thrown }
+import ./player { aim_and_release, choose_market, open_game, throw_all }
+import ./screen { advice, scores, thrown }
 import ./stalls
 
 with test_tabs

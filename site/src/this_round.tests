@@ -1,6 +1,7 @@
 import test_tabs { BoundingBox, BrowserTab, becomes_true, css, wait }
 import time { Date }
-import ./player { choose_market, is_inside, open_game, throw_all, thrown }
+import ./player { choose_market, open_game, throw_all }
+import ./screen { is_inside, thrown, window_box }
 import ./stalls
 
 with test_tabs
@@ -35,7 +36,7 @@ test "on a phone, the letters have room, and the fish in hand is in view before 
   }
 
   // The page hasn't moved, and the chart that's only kept as a record still fits.
-  screen = BoundingBox { x: 0.0, y: 0.0, width: 390.0, height: 800.0 }
+  screen = window_box(390, 800)
   expect is_inside(tab.bounding_box(css("h1")), screen) and is_inside(letter_of(tab, 23), screen)
   expect not tab.overflows_horizontally(css("#best .chart"))
   for fish in reverse 0..24 {

@@ -1,6 +1,7 @@
 import test_tabs { BrowserTab, becomes_true, css, open_blank_tab, role, wait }
 import time { Date }
-import ./player { aim_and_release, choose_market, in_hand, open_game, scores, throw_all, thrown }
+import ./player { aim_and_release, choose_market, open_game, throw_all }
+import ./screen { in_hand, scores, thrown }
 import ./stalls
 
 with test_tabs

@@ -1,0 +1,40 @@
+// What page tests read back from the page.
+import test_tabs { BoundingBox, BrowserTab, css }
+
+// The market's name, over the scene.
+pub fn title(tab: BrowserTab) -> Text { tab.texts(css(".scoreboard h2")).join(" ") }
+
+pub fn pace_on(tab: BrowserTab) -> Text {
+  tab.texts(css(`.segmented [aria-pressed="true"]`)).join(" ")
+}
+
+pub fn in_hand(tab: BrowserTab) -> List<Text> { tab.texts(css(".held b")) }
+
+// The height of each throw so far, as the chart has them.
+pub fn thrown(tab: BrowserTab) -> Text { tab.texts(css("#this-round .ice-row small")).join(" ") }
+
+// The figures over the scene, from left to right.
+pub fn scores(tab: BrowserTab) -> List<Text> { tab.texts(css(".scoreboard dd")) }
+
+pub fn is_practice(tab: BrowserTab) -> Bool { tab.has_text(css(".scoreboard"), "Practice") }
+
+// The advice, or the hint that's in its place.
+pub fn advice(tab: BrowserTab) -> Text { tab.texts(css(".commentary span")).join("") }
+
+// What a screen reader is told of the Best streak panel's chart.
+pub fn best_chart(tab: BrowserTab) -> Text { tab.name_of(css("#best .arcs")) }
+
+// What the first three cards say of their records: First Light's, Harbor Steps' and Odd Lots'.
+pub fn card_records(tab: BrowserTab) -> List<Text> { tab.texts(css("#markets .record"))[..3] }
+
+pub fn window_box(width: Int, height: Int) -> BoundingBox {
+  BoundingBox { x: 0.0, y: 0.0, width: F64(width), height: F64(height) }
+}
+
+// Whether all of the inner box is within the outer, to half a pixel.
+pub fn is_inside(inner: BoundingBox, outer: BoundingBox) -> Bool {
+  inner.x >= outer.x - 0.5
+    and inner.x + inner.width <= outer.x + outer.width + 0.5
+    and inner.y >= outer.y - 0.5
+    and inner.y + inner.height <= outer.y + outer.height + 0.5
+}
