@@ -1,16 +1,9 @@
 // Take back and Hint, and the practice that they begin.
-import test_tabs { BrowserTab, becomes_true, css, open_tab, role, wait }
-import ./player { aim_and_release, choose_market, open_game, throw_all }
+import test_tabs { BrowserTab, becomes_true, css, role, wait }
+import ./player { aim_and_release, open_page, open_quiet_game, throw_all }
 import ./screen { advice, in_hand, is_inside, is_practice, scores, thrown, window_box }
 
 with test_tabs
-
-fn open_quiet_game() -> BrowserTab {
-  tab = open_game()
-  tab.set_frame_rate(10)
-  tab.click("Sound")
-  tab
-}
 
 // All that a take back has to put back.
 fn picture(tab: BrowserTab) -> List<Text> {
@@ -74,8 +67,7 @@ test "Take back gives up a hold, so letting go throws nothing" {
 }
 
 test "in a rush, Z keeps in hand a fish that was let go, and the next Z takes back a throw" {
-  tab = open_quiet_game()
-  tab.click("Rush hour")
+  tab = open_quiet_game(pace: "Rush hour")
   aim_and_release(tab, 4)
   aim_and_release(tab, 1)
   wait(2s)
@@ -122,8 +114,7 @@ test "practice lasts until a new round, and pausing and Show me don't begin it" 
 }
 
 test "the keys and buttons do nothing while the fishmonger plays" {
-  tab = open_tab("/")
-  tab.set_frame_rate(10)
+  tab = open_page()
   for _ in 0..2 {
     before = thrown(tab)
     tab.press("z")
@@ -198,8 +189,7 @@ fn hinted(tab: BrowserTab) -> List<Text> { tab.texts(css(".ticket.hinted .slip")
 
 test "a hint finds the throw that lost Ferry Dock, and from there the hints sell it out" {
   set_time_limit(120s)
-  tab = open_quiet_game()
-  choose_market(tab, "Ferry Dock")
+  tab = open_quiet_game(market: "Ferry Dock")
   throw_all(tab, [7, 4, 2, 7, 7])
   expect advice(tab) == "Hold until King No. 9 lights up, then let go."
   expect tab.count(css(".losing")) == 0 and not tab.is_visible("Go back there")
@@ -228,8 +218,7 @@ test "a hint finds the throw that lost Ferry Dock, and from there the hints sell
 
 test "at Cannery Row, the hint goes by the throws that were made" {
   set_time_limit(120s)
-  tab = open_quiet_game()
-  choose_market(tab, "Cannery Row")
+  tab = open_quiet_game(market: "Cannery Row")
   for (take_backs, throws, hint) in [
     (0, [6], "Throw this Sockeye to No. 1."),
     (0, [4], "Throw this Sockeye to No. 1."),
@@ -271,8 +260,7 @@ test "a hint lasts until the next throw, take back or round, and is off with the
 }
 
 test "a hint gives up a hold, keeps a fish that was let go, and pauses a rush until a throw" {
-  tab = open_quiet_game()
-  tab.click("Rush hour")
+  tab = open_quiet_game(pace: "Rush hour")
   aim_and_release(tab, 4)
   tab.key_down("space")
   is_let_go_first = each(true, false)

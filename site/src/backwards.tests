@@ -1,6 +1,6 @@
 // Playing a market backwards, on the page.
-import test_tabs { BrowserTab, becomes_true, css, open_blank_tab, open_tab, role, wait }
-import ./player { aim_and_release, choose_market, open_game, throw_all }
+import test_tabs { BrowserTab, becomes_true, css, open_tab, role, wait }
+import ./player { aim_and_release, choose_market, open_game, open_quiet_game, throw_all }
 import ./samples { first_light_sold_out, saved_text }
 import ./screen {
   advice, best_chart, in_hand, is_inside, is_practice, scores, thrown, title, window_box,
@@ -11,19 +11,8 @@ with test_tabs
 const harbor_forwards = [4, 4, 1, 4, 2, 3, 5, 2, 4, 1]
 const harbor_backwards = [5, 2, 4, 1, 3, 4, 2, 5, 2, 2]
 
-fn open_market(name: Str) -> BrowserTab {
-  tab = open_game()
-  tab.set_frame_rate(10)
-  tab.store(:local, "is_sound_on", "false")
-  choose_market(tab, name)
-
-  // Any sooner, and a click on Hint could be taken for the rest of a double click.
-  wait(600ms)
-  tab
-}
-
 fn open_backwards(name: Str) -> BrowserTab {
-  tab = open_market(name)
+  tab = open_quiet_game(market: name)
   tab.click("Backwards")
   tab
 }
@@ -56,7 +45,7 @@ test "a market that's sold out backwards leaves its card alone, and the next one
 
 test "each direction keeps its own best streak and chart, through a reload" {
   set_time_limit(120s)
-  tab = open_market("Harbor Steps")
+  tab = open_quiet_game(market: "Harbor Steps")
   throw_all(tab, [4, 4, 1, 4, 2])
   expect best(tab) == "3"
   tab.click("Backwards")
@@ -147,7 +136,7 @@ test "Backwards is off in the opening show, and otherwise takes over from the fi
 test "at a market with no answer backwards, the button says so and leaves the round alone" {
   name = each("First Light", "Cannery Row", "Catch of the Day")
   reason = "{name} can't be sold out backwards."
-  tab = open_market(name)
+  tab = open_quiet_game(market: name)
   throw_all(tab, [4])
   expect tab.attribute("Backwards", "aria-disabled") == "true"
   tab.hover("Backwards")
@@ -161,7 +150,7 @@ test "at a market with no answer backwards, the button says so and leaves the ro
 }
 
 test "the reason is clear of the controls, and Space still throws once it's dismissed" {
-  tab = open_market("First Light")
+  tab = open_quiet_game(market: "First Light")
   tab.hover("Backwards")
   tab.pointer_down()
   tab.pointer_up()
@@ -200,7 +189,7 @@ test "a reload offers a market forwards, even one that's sold out backwards" {
 
 test "two tabs that play opposite ways at once keep both records, and an older one" {
   set_time_limit(120s)
-  (forwards, backwards) = (open_market("Harbor Steps"), open_backwards("Harbor Steps"))
+  (forwards, backwards) = (open_quiet_game(market: "Harbor Steps"), open_backwards("Harbor Steps"))
   forwards.store(:local, "records", saved_text([first_light_sold_out]))
   for fish in 0..4 {
     throw_all(forwards, [harbor_forwards[fish]])
@@ -247,11 +236,7 @@ test "How to play explains Backwards, and still fits a small phone" {
 
 test "a touch screen's larger buttons fit too, and so does the longer name on Your turn" {
   set_time_limit(120s)
-  tab = open_blank_tab()
-  tab.add_touch_screen()
-  tab.visit("/")
-  tab.click("Rush hour")
-  choose_market(tab, "The Salmon Run")
+  tab = open_quiet_game(market: "The Salmon Run", pace: "Rush hour", has_touch_screen: true)
   tab.tap("Backwards")
   tab.tap("Show me")
   for (width, height) in [

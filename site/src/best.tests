@@ -1,5 +1,5 @@
-import test_tabs { BrowserTab, css, open_blank_tab, role, wait }
-import ./player { choose_market, open_game, throw_all }
+import test_tabs { BrowserTab, css, role, wait }
+import ./player { choose_market, open_game, open_page, throw_all }
 import ./samples { first_light_one_sale, first_light_sold_out, harbor_one_sale, saved_text }
 import ./screen { best_chart, card_records, scores }
 
@@ -82,8 +82,7 @@ test "the game goes on if nothing can be saved, and says so, and keeps the older
 
 test "a market that was sold out while storage was full is saved when it's sold out again" {
   set_time_limit(120s)
-  tab = open_game()
-  tab.set_frame_rate(10)
+  tab = open_game(frame_rate: 10)
   tab.set_storage_full(true)
   throw_all(tab, [4, 1, 1, 3, 1, 2])
   wait(1s)
@@ -97,8 +96,7 @@ test "a market that was sold out while storage was full is saved when it's sold 
 
 test "once storage works again, finishing any round saves every record that's on show" {
   set_time_limit(120s)
-  tab = open_game()
-  tab.set_frame_rate(10)
+  tab = open_game(frame_rate: 10)
   tab.set_storage_full(true)
   choose_market(tab, "Harbor Steps")
   throw_all(tab, [4, 4, 1])
@@ -123,8 +121,7 @@ test "once storage works again, finishing any round saves every record that's on
 }
 
 test "practice saves a streak that couldn't be saved before it, and none of its own" {
-  tab = open_game()
-  tab.set_frame_rate(10)
+  tab = open_game(frame_rate: 10)
   tab.set_storage_full(true)
   throw_all(tab, [4, 1])
   tab.click("Hint")
@@ -137,14 +134,6 @@ test "practice saves a streak that couldn't be saved before it, and none of its 
   expect tab.stored(:local, "records") == saved_text([first_light_one_sale])
 }
 
-fn open_with_records(text: Str?) -> BrowserTab {
-  tab = open_blank_tab()
-  tab.store(:local, "records", text)
-  tab.visit("/")
-  tab.set_frame_rate(10)
-  tab
-}
-
 fn says_unreadable(tab: BrowserTab) -> Bool {
   tab.has_text(css("#best"), "Your saved streaks couldn't be read, so they start afresh.")
 }
@@ -152,7 +141,7 @@ fn says_unreadable(tab: BrowserTab) -> Bool {
 const cut_short = `{"by_key":{"harbor-steps/patient":{"throws":[4,4,1],"beat":3},"odd-lo`
 
 test "the panel says that the records couldn't be read, until a new streak is saved" {
-  tab = open_with_records(cut_short)
+  tab = open_page(stored: [("records", cut_short)])
   expect says_unreadable(tab) and card_records(tab) == List.filled(3, "No streak yet")
   tab.click("Rush hour")
   tab.click("Take your time")
@@ -170,7 +159,7 @@ test "the panel says that the records couldn't be read, until a new streak is sa
 }
 
 test "it goes on saying so while the new streak can't be saved" {
-  tab = open_with_records(cut_short)
+  tab = open_page(stored: [("records", cut_short)])
   tab.set_storage_full(true)
   tab.click("Your turn")
   throw_all(tab, [4, 1])
@@ -182,27 +171,27 @@ test "it goes on saying so while the new streak can't be saved" {
 
 test "it stops saying so when another tab saves a streak" {
   set_time_limit(120s)
-  tab = open_with_records(cut_short)
+  tab = open_page(stored: [("records", cut_short)])
   throw_all(open_game(), [4, 1])
   expect not says_unreadable(tab) and headline(tab) == ["1 sale, No. 1"]
 }
 
 test "it says so of any text that isn't a set of records" {
-  expect says_unreadable(open_with_records(each("", "not a record", "[]", `{"by_kez":{}}`)))
+  text = each("", "not a record", "[]", `{"by_kez":{}}`)
+  expect says_unreadable(open_page(stored: [("records", text)]))
 }
 
 test "it doesn't say so on a first visit, of an empty set, or of one damaged record" {
   damaged = `"odd-lots/patient":{"throws":[9],"beat":1}`
-  expect not says_unreadable(open_with_records(none))
+  expect not says_unreadable(open_page())
   for records in [saved_text([]), saved_text([damaged]), saved_text([harbor_one_sale, damaged])] {
-    expect not says_unreadable(open_with_records(records))
+    expect not says_unreadable(open_page(stored: [("records", records)]))
   }
 }
 
 // Throws 4 1 at First Light, whose save fails, and then makes room.
 fn open_with_failed_save() -> BrowserTab {
-  tab = open_game()
-  tab.set_frame_rate(10)
+  tab = open_game(frame_rate: 10)
   tab.set_storage_full(true)
   throw_all(tab, [4, 1])
   expect tab.has_text(role(:alert), "couldn't be saved")
@@ -242,8 +231,7 @@ test "after a failed save, a tab doesn't shorten the record that another has sav
 
 test "after a failed save, clearing the site's storage lets the record be saved, and no older one" {
   set_time_limit(120s)
-  tab = open_game()
-  tab.set_frame_rate(10)
+  tab = open_game(frame_rate: 10)
   choose_market(tab, "Harbor Steps")
   throw_all(tab, [4, 4, 1])
   tab.set_storage_full(true)

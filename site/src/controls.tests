@@ -1,6 +1,6 @@
 // The ways to hold the button, and how they get along.
 import test_tabs { BrowserTab, css, role, wait }
-import ./player { choose_market, open_game, throw_button }
+import ./player { choose_market, open_game, open_quiet_game, throw_button }
 import ./screen { thrown, title }
 
 with test_tabs
@@ -96,18 +96,11 @@ fn make_false_start(tab: BrowserTab, false_start: FalseStart) {
   }
 }
 
-// With few frames and no sound, a test can afford many holds. One of 700 ms is a throw of 2.
-fn open_quiet_game() -> BrowserTab {
-  tab = open_game()
-  tab.set_frame_rate(10)
-  tab.click("Sound")
-  tab
-}
-
 fn is_left_with(tab: BrowserTab, throws: Str) -> Bool {
   thrown(tab) == throws and tab.count(css(".aimed")) == 0
 }
 
+// In these tests, a hold of 700 ms is a throw of 2.
 test "with any input, and after any false start, one hold makes one throw of its height" {
   set_time_limit(120s)
   tab = open_quiet_game()
@@ -213,8 +206,7 @@ test "at each edge of the button, a pointer that stays throws, and one that slid
 
 // Opens the page at the fishmonger's show, with this pace on.
 fn open_show(pace: Str) -> BrowserTab {
-  tab = open_quiet_game()
-  tab.click(pace)
+  tab = open_quiet_game(pace: pace)
   tab.click("Show me")
   tab
 }

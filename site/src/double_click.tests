@@ -1,7 +1,9 @@
 // Double clicks whose first click puts something else under the pointer.
-import test_tabs { BoundingBox, BrowserTab, css, open_blank_tab, role, wait }
-import ./player { aim_and_release, choose_market, throw_all }
-import ./screen { is_practice, pace_on, thrown, title }
+import test_tabs { BoundingBox, BrowserTab, css, role, wait }
+import ./player {
+  aim_and_release, choose_market, click_and_settle, let_click_settle, open_quiet_game, throw_all,
+}
+import ./screen { card_of, is_practice, pace_on, thrown, title }
 
 with test_tabs
 
@@ -11,22 +13,6 @@ type Gesture =
   | taps(gap: Duration)
 
 const gestures: List<Gesture> = [:one_burst, :clicks(0ms), :clicks(100ms), :taps(0ms), :taps(100ms)]
-
-fn open_window(width: Int, height: Int, gesture: Gesture) -> BrowserTab {
-  tab = open_blank_tab()
-  if gesture is :taps(_) { tab.add_touch_screen() }
-  tab.store(:local, "is_sound_on", "false")
-  tab.resize(width, height)
-  tab.visit("/")
-  tab.set_frame_rate(10)
-  click_and_wait(tab, "Your turn")
-  tab
-}
-
-fn click_and_wait(tab: BrowserTab, target: Str) {
-  tab.click(target)
-  wait(600ms)
-}
 
 // A step has to name an element, and this one is at every spot. The help has its backdrop.
 fn surface(tab: BrowserTab) -> Text {
@@ -98,10 +84,10 @@ test "a double click on a card starts that market, whatever scrolls under it, an
     (390, 800, "Harbor Steps", "Backwards"),
     (360, 680, "First Light", "Rush hour"),
   )
-  tab = open_window(width, height, gesture)
+  tab = open_quiet_game(size: (width, height), has_touch_screen: gesture is :taps(_))
   place = tab.bounding_box(button)
-  click_and_wait(tab, markets)
-  card = tab.bounding_box(css("#markets button", showing: market))
+  click_and_settle(tab, markets)
+  card = tab.bounding_box(card_of(market))
   expect card.overlaps(place)
   click_twice(tab, shared_spot(card, place), gesture)
   aim_and_release(tab, 4)
@@ -112,7 +98,7 @@ test "a double click on a card starts that market, whatever scrolls under it, an
 test "a double click on Markets keeps the round, and both clicks on Take back count" {
   gesture = gestures[each(0..gestures.size)]
   (width, height) = each((683, 650), (390, 800))
-  tab = open_window(width, height, gesture)
+  tab = open_quiet_game(size: (width, height), has_touch_screen: gesture is :taps(_))
   throw_all(tab, [4, 1])
   click_twice(tab, middle_of(tab, markets), gesture)
   tab.press("space")
@@ -125,12 +111,12 @@ test "a double click on Markets keeps the round, and both clicks on Take back co
 
 test "a double click that closes the help over the big button leaves a rush paused" {
   gesture = gestures[each(0..gestures.size)]
-  tab = open_window(1280, 800, gesture)
+  tab = open_quiet_game(has_touch_screen: gesture is :taps(_))
   tab.click("Rush hour")
   choose_market(tab, "Harbor Steps")
   aim_and_release(tab, 4)
   spot = middle_of(tab, css("#throw"))
-  click_and_wait(tab, "How to play")
+  click_and_settle(tab, "How to play")
   click_twice(tab, spot, gesture)
   wait(5s)
   expect not is_help_open(tab) and thrown(tab) == "4"
@@ -138,8 +124,8 @@ test "a double click that closes the help over the big button leaves a rush paus
 
 test "after a double click on Got it, Space throws in a round that isn't practice" {
   gesture = gestures[each(0..gestures.size)]
-  tab = open_window(360, 680, gesture)
-  click_and_wait(tab, "How to play")
+  tab = open_quiet_game(size: (360, 680), has_touch_screen: gesture is :taps(_))
+  click_and_settle(tab, "How to play")
   click_twice(tab, middle_of(tab, "Got it"), gesture)
   tab.press("space")
   expect not is_help_open(tab) and thrown(tab) == "1" and not is_practice(tab)
@@ -165,7 +151,6 @@ const movers: List<Mover> = [
 fn bring_up(tab: BrowserTab, mover: Mover) -> BoundingBox {
   tab.set_storage_full(false)
   for key in ["records", "pace"] { tab.store(:local, key, none) }
-  tab.store(:local, "is_sound_on", "false")
   tab.reload()
   tab.press("space")
   throw_all(tab, [1])
@@ -181,8 +166,7 @@ fn bring_up(tab: BrowserTab, mover: Mover) -> BoundingBox {
     }
     :how_to_play => "How to play"
     :got_it | :outside_help => {
-      tab.click("How to play")
-      wait(600ms)
+      click_and_settle(tab, "How to play")
       tab.hover("Got it")
       if mover == :got_it { "Got it" } else { css(".first-screen") }
     }
@@ -197,7 +181,7 @@ fn bring_up(tab: BrowserTab, mover: Mover) -> BoundingBox {
     }
   }
 
-  wait(600ms)
+  let_click_settle()
   tab.bounding_box(target)
 }
 
@@ -218,7 +202,7 @@ test "wherever a click puts something else under the pointer, two do just what o
     (360, 680, :taps(0ms)),
     (844, 390, :taps(100ms)),
   )
-  tab = open_window(width, height, gesture)
+  tab = open_quiet_game(size: (width, height), has_touch_screen: gesture is :taps(_))
   for mover in movers {
     box = bring_up(tab, mover)
     help = if mover == :outside_help { some(tab.bounding_box(css("dialog"))) } else { none }
@@ -239,7 +223,7 @@ test "wherever a click puts something else under the pointer, two do just what o
 }
 
 test "a second click is ignored for just half a second, and only on that spot" {
-  tab = open_window(1280, 800, :clicks(0ms))
+  tab = open_quiet_game()
   (gap, shift, counts) =
     each((480ms, 0.0, false), (520ms, 0.0, true), (0ms, 40.0, false), (0ms, 60.0, true))
   spot = middle_of(tab, "How to play")
@@ -251,7 +235,7 @@ test "a second click is ignored for just half a second, and only on that spot" {
 
 test "quick clicks on buttons that stay put each count, even on two that are side by side" {
   gesture = each(Gesture.clicks(0ms), :taps(0ms))
-  tab = open_window(390, 800, gesture)
+  tab = open_quiet_game(size: (390, 800), has_touch_screen: gesture is :taps(_))
   throw_all(tab, [4])
   click_once(tab, middle_of(tab, css("#throw")), gesture)
   expect thrown(tab) == "4 1"
@@ -267,10 +251,10 @@ test "quick clicks on buttons that stay put each count, even on two that are sid
 }
 
 test "a key or a switch doesn't wait to press what a click has put there" {
-  tab = open_window(1280, 800, :clicks(0ms))
+  tab = open_quiet_game()
   place = tab.bounding_box("Hint")
-  click_and_wait(tab, markets)
-  card = tab.bounding_box(css("#markets button", showing: "First Light"))
+  click_and_settle(tab, markets)
+  card = tab.bounding_box(card_of("First Light"))
   click_once(tab, shared_spot(card, place), :clicks(0ms))
   if each(true, false) {
     tab.press_in("Hint", "enter")
@@ -288,7 +272,7 @@ test "after the help closes, a press on the big button counts only if it's held 
   // The second fish may have been let go, and be waiting for its beat.
   (is_let_go, hold, throws) =
     each((false, 300ms, "4"), (false, 1s, "4 4"), (true, 300ms, "4 2"), (true, 600ms, "4 1"))
-  tab = open_window(1280, 800, gesture)
+  tab = open_quiet_game(has_touch_screen: gesture is :taps(_))
   tab.click("Rush hour")
   spot = middle_of(tab, css("#throw"))
   aim_and_release(tab, 4)

@@ -25,8 +25,7 @@ test "the opening holds still for someone who prefers less motion" {
 }
 
 test "the fishmonger shows a solution, and then again, but sets no record" {
-  tab = open_game()
-  tab.set_frame_rate(20)
+  tab = open_game(frame_rate: 20)
   tab.click("Rush hour")
   tab.click("Show me")
   wait(1s)
@@ -42,8 +41,7 @@ test "the fishmonger shows a solution, and then again, but sets no record" {
 }
 
 test "taking over just as a showing ends isn't undone by the next showing" {
-  tab = open_game()
-  tab.set_frame_rate(20)
+  tab = open_game(frame_rate: 20)
   tab.click("Show me")
   wait(7s)
   expect scores(tab) == ["6/6", "6"]

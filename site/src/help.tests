@@ -1,5 +1,5 @@
 import test_tabs { BrowserTab, css, role, wait }
-import ./player { open_game }
+import ./player { click_and_settle, let_click_settle, open_game }
 import ./screen { is_inside, thrown }
 
 with test_tabs
@@ -12,16 +12,11 @@ fn is_at_its_title(tab: BrowserTab) -> Bool {
   is_in_sight(tab, css("#help-title")) and is_in_sight(tab, css(".help ol li:first-child b"))
 }
 
-fn open_help(tab: BrowserTab) {
-  tab.click("How to play")
-  wait(600ms)
-}
-
 test "in a small window, How to play opens at its title each time, and Got it can be reached" {
   tab = open_game()
   (width, height) = each((844, 390), (667, 375), (320, 568))
   tab.resize(width, height)
-  open_help(tab)
+  click_and_settle(tab, "How to play")
   expect is_at_its_title(tab)
   tab.scroll_by(css(".help"), 0.0, 1000.0)
   wait(1s)
@@ -29,7 +24,7 @@ test "in a small window, How to play opens at its title each time, and Got it ca
   tab.press("escape")
   expect tab.count(role(:dialog)) == 0
 
-  open_help(tab)
+  click_and_settle(tab, "How to play")
   expect is_at_its_title(tab)
   tab.press("tab")
   wait(1s)
@@ -44,7 +39,7 @@ test "it opens at its title in any window, however it's opened, and Space or Ent
     for height in [240, 320, 400, 480, 568, 800] {
       tab.resize(width, height)
       if key == "space" { tab.click("How to play") } else { tab.press_in("How to play", key) }
-      wait(600ms)
+      let_click_settle()
       expect is_at_its_title(tab) and is_in_sight(tab, css(".help :focus"))
       tab.press(key)
       expect tab.count(role(:dialog)) == 0 and tab.is_focused("Hold to throw") and thrown(tab) == ""

@@ -1,21 +1,14 @@
 // What a round needs is on screen when it starts.
-import test_tabs { BrowserTab, css, open_blank_tab, wait }
-import ./player { choose_market }
+import test_tabs { BrowserTab, css }
+import ./player { click_and_settle, open_quiet_game }
 import ./screen { in_hand, is_inside, window_box }
 
 with test_tabs
 
 // This has the longest name and the most heights, and begins with the fish whose name is longest.
 fn open_salmon_run_backwards(pace: Str, has_touch_screen: Bool) -> BrowserTab {
-  tab = open_blank_tab()
-  if has_touch_screen { tab.add_touch_screen() }
-  tab.visit("/")
-  tab.set_frame_rate(10)
-  tab.click(pace)
-  choose_market(tab, "The Salmon Run")
-  wait(600ms)
-  tab.click("Backwards")
-  wait(600ms)
+  tab = open_quiet_game(market: "The Salmon Run", pace: pace, has_touch_screen: has_touch_screen)
+  click_and_settle(tab, "Backwards")
   expect in_hand(tab) == ["Sockeye"]
   tab
 }

@@ -1,6 +1,6 @@
 import test_tabs { BrowserTab, becomes_true, css, wait }
 import time { Date }
-import ./player { choose_market, open_game, throw_all }
+import ./player { open_game, open_quiet_game, throw_all }
 import ./samples { first_light_sold_out, saved_text }
 import ./screen { in_hand, is_practice, scores, thrown, title }
 import ./stalls
@@ -46,8 +46,7 @@ test "a round with a drop is totted up, and matching its streak isn't a new best
 }
 
 test "Space that's still down from a rush's last throw doesn't dismiss the receipt" {
-  tab = open_game()
-  tab.set_frame_rate(10)
+  tab = open_game(frame_rate: 10)
   tab.click("Rush hour")
   tab.press("space")
   expect becomes_true(10s, () => in_hand(tab) == ["Coho"])
@@ -63,8 +62,7 @@ test "a receipt's button answers only to a key that went down after it appeared"
   set_time_limit(120s)
   key = each("space", "enter")
   (last_throw, button) = each((2, "Next market"), (3, "Play again"))
-  tab = open_game()
-  tab.set_frame_rate(10)
+  tab = open_game(frame_rate: 10)
   throw_all(tab, [4, 1, 1, 3, 1, last_throw])
   tab.key_down(key)
   expect becomes_true(3s, () => tab.is_focused(button))
@@ -79,8 +77,7 @@ test "a receipt's button answers only to a key that went down after it appeared"
 }
 
 test "a streak that another tab has since beaten isn't called a new best" {
-  tab = open_game()
-  tab.set_frame_rate(10)
+  tab = open_game(frame_rate: 10)
   throw_all(tab, [4, 1])
   tab.store(:local, "records", saved_text([first_light_sold_out]))
   throw_all(tab, [1, 1, 1, 1])
@@ -91,8 +88,7 @@ test "a streak that another tab has since beaten isn't called a new best" {
 fn buttons(tab: BrowserTab) -> List<Text> { tab.texts(css("#receipt button")) }
 
 test "practice is never a new best, though the record that came before it stays" {
-  tab = open_game()
-  tab.set_frame_rate(10)
+  tab = open_game(frame_rate: 10)
   throw_all(tab, [4, 1, 1, 3, 1, 2])
   wait(1s)
   expect buttons(tab) == ["Next market", "Play again"]
@@ -108,8 +104,7 @@ test "practice is never a new best, though the record that came before it stays"
 
 test "Closing time names and marks the losing throw, and only going back there is practice" {
   set_time_limit(120s)
-  tab = open_game()
-  tab.set_frame_rate(10)
+  tab = open_game(frame_rate: 10)
   throw_all(tab, [4, 1, 1, 3, 1, 1])
   wait(1s)
   expect lines(tab)[..3] == ["Closing time", "Customers served 4 of 6", "Longest streak New best 4"]
@@ -129,8 +124,7 @@ test "Closing time names and marks the losing throw, and only going back there i
 }
 
 test "an early losing throw isn't given away until the receipt, which goes back all the way" {
-  tab = open_game()
-  tab.set_frame_rate(10)
+  tab = open_game(frame_rate: 10)
   for height in [4, 2, 1, 3, 1, 4] {
     throw_all(tab, [height])
     expect tab.count(css(".losing")) == 0 and not tab.has_text(css("main"), "lost the market")
@@ -144,10 +138,7 @@ test "an early losing throw isn't given away until the receipt, which goes back 
 
 test "the day's market has no next one to offer, when it's sold out in practice" {
   set_time_limit(120s)
-  tab = open_game()
-  tab.set_frame_rate(10)
-  tab.click("Sound")
-  choose_market(tab, "Catch of the Day")
+  tab = open_quiet_game(market: "Catch of the Day")
   tab.press("h")
   throw_all(tab, stalls.all(Date { year: 2027, month: 3, day: 1 })[7].market.solution)
   expect becomes_true(5s, () => tab.is_visible("Sold out in practice"))

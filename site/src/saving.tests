@@ -2,7 +2,7 @@
 import json
 import test_tabs { BrowserTab, becomes_true, role }
 import ./market { Height }
-import ./player { choose_market, open_game, throw_all }
+import ./player { choose_market, open_quiet_game, throw_all }
 import ./records { Record, Records }
 import ./screen { scores }
 
@@ -84,9 +84,7 @@ fn stored(tab: BrowserTab) -> Records {
 }
 
 fn check_saving(events: [Event]) {
-  tab = open_game()
-  tab.set_frame_rate(10)
-  tab.store(:local, "is_sound_on", "false")
+  tab = open_quiet_game()
   var model = Model { is_full: false }
   for event in [Event.fill, :play(:first_light, 2)] + events + [Event.make_room] {
     happen(tab, edit model, event)

@@ -1,6 +1,6 @@
 import test_tabs { BrowserTab, becomes_true, css, wait }
 import time { Date }
-import ./player { aim_and_release, choose_market, open_game, throw_all }
+import ./player { aim_and_release, choose_market, open_game, open_quiet_game, throw_all }
 import ./screen { advice, scores, thrown }
 import ./stalls
 
@@ -64,11 +64,7 @@ test "the advice names the free ticket, when an earlier one of its kind has a fi
 
 test "all through the longest market, at either pace, the ticket that's named is the one to hit" {
   set_time_limit(120s)
-  tab = open_game()
-  tab.set_frame_rate(10)
-  tab.click("Sound")
-  tab.click(each("Take your time", "Rush hour"))
-  choose_market(tab, "The Salmon Run")
+  tab = open_quiet_game(market: "The Salmon Run", pace: each("Take your time", "Rush hour"))
   var named = 0
   for height in stalls.all(Date { year: 2027, month: 3, day: 1 })[6].market.solution {
     expect becomes_true(3s, () => tab.is_visible("Longer is higher"))

@@ -24,6 +24,8 @@ pub fn advice(tab: BrowserTab) -> Text { tab.texts(css(".commentary span")).join
 // What a screen reader is told of the Best streak panel's chart.
 pub fn best_chart(tab: BrowserTab) -> Text { tab.name_of(css("#best .arcs")) }
 
+pub fn card_of(market: Str) -> Text { css("#markets button", showing: market) }
+
 // What the first three cards say of their records: First Light's, Harbor Steps' and Odd Lots'.
 pub fn card_records(tab: BrowserTab) -> List<Text> { tab.texts(css("#markets .record"))[..3] }
 

@@ -1,22 +1,14 @@
 import test_tabs { BoundingBox, BrowserTab, becomes_true, css, wait }
 import time { Date }
-import ./player { choose_market, open_game, throw_all }
+import ./player { open_quiet_game, throw_all }
 import ./screen { is_inside, thrown, window_box }
 import ./stalls
 
 with test_tabs
 
 const solution = stalls.all(Date { year: 2027, month: 3, day: 1 })[6].market.solution
+const phone = (390, 800)
 const chart_window = "#chart-window"
-
-fn open_salmon_run() -> BrowserTab {
-  tab = open_game()
-  tab.set_frame_rate(10)
-  tab.click("Sound")
-  tab.resize(390, 800)
-  choose_market(tab, "The Salmon Run")
-  tab
-}
 
 fn letter_of(tab: BrowserTab, fish: Int) -> BoundingBox {
   tab.bounding_box(css("#this-round .ice-row li:nth-child({fish + 1}) abbr"))
@@ -28,7 +20,7 @@ fn is_in_view(tab: BrowserTab, fish: Int) -> Bool {
 
 test "on a phone, the letters have room, and the fish in hand is in view before every throw" {
   set_time_limit(120s)
-  tab = open_salmon_run()
+  tab = open_quiet_game(market: "The Salmon Run", size: phone)
   expect letter_of(tab, 0).width >= 24.0 and not is_in_view(tab, 23)
   for fish, height in solution {
     expect is_in_view(tab, fish) and not tab.overflows_horizontally(css("html"))
@@ -36,7 +28,7 @@ test "on a phone, the letters have room, and the fish in hand is in view before 
   }
 
   // The page hasn't moved, and the chart that's only kept as a record still fits.
-  screen = window_box(390, 800)
+  screen = window_box(phone.0, phone.1)
   expect is_inside(tab.bounding_box(css("h1")), screen) and is_inside(letter_of(tab, 23), screen)
   expect not tab.overflows_horizontally(css("#best .chart"))
   for fish in reverse 0..24 {
@@ -46,7 +38,7 @@ test "on a phone, the letters have room, and the fish in hand is in view before 
 }
 
 test "the chart can be scrolled ahead, and comes back for a throw, a hint or a new round" {
-  tab = open_salmon_run()
+  tab = open_quiet_game(market: "The Salmon Run", size: phone)
   for (key, fish) in [("space", 1), ("h", 1), ("", 0)] {
     tab.scroll_by(css(chart_window), 600.0, 0.0)
     wait(2s)
@@ -57,7 +49,7 @@ test "the chart can be scrolled ahead, and comes back for a throw, a hint or a n
 }
 
 test "Space still throws after the chart has been clicked" {
-  tab = open_salmon_run()
+  tab = open_quiet_game(market: "The Salmon Run", size: phone)
   tab.click(css(chart_window))
   tab.press("space")
   expect thrown(tab) == "1"
@@ -65,7 +57,7 @@ test "Space still throws after the chart has been clicked" {
 
 test "the losing throw is shown if that leaves the fish in hand in view, and on the receipt" {
   set_time_limit(120s)
-  tab = open_salmon_run()
+  tab = open_quiet_game(market: "The Salmon Run", size: phone)
   throw_all(tab, List.filled(12, 1))
   expect not is_in_view(tab, 0)
   tab.press("h")
@@ -74,7 +66,7 @@ test "the losing throw is shown if that leaves the fish in hand in view, and on 
   tab.resize(1280, 800)
   throw_all(tab, List.filled(4, 1))
   tab.press("h")
-  tab.resize(390, 800)
+  tab.resize(phone.0, phone.1)
   expect becomes_true(1s, () => is_in_view(tab, 16))
 
   throw_all(tab, List.filled(8, 1))

@@ -1,17 +1,10 @@
-import test_tabs { BrowserTab, becomes_true, css, open_blank_tab, role, wait }
+import test_tabs { BrowserTab, becomes_true, css, role, wait }
 import time { Date }
-import ./player { aim_and_release, choose_market, open_game, throw_all }
-import ./screen { in_hand, scores, thrown }
+import ./player { aim_and_release, open_game, open_quiet_game, throw_all }
+import ./screen { card_of, in_hand, scores, thrown }
 import ./stalls
 
 with test_tabs
-
-fn open_rush() -> BrowserTab {
-  tab = open_game()
-  tab.set_frame_rate(20)
-  tab.click("Rush hour")
-  tab
-}
 
 // What the big button says once a fish has left.
 fn words_after_throw(is_last: Bool) -> Str {
@@ -40,7 +33,7 @@ test "only a different pace starts the round over" {
 
 test "a rush can be played perfectly, a throw to a beat" {
   set_time_limit(120s)
-  tab = open_rush()
+  tab = open_game(pace: "Rush hour", frame_rate: 20)
   aim_and_release(tab, 4)
   for index, height in [1, 1, 3, 1, 2] {
     aim_and_release(tab, height)
@@ -54,12 +47,7 @@ test "a rush can be played perfectly, a throw to a beat" {
 
 test "a market with heights missing can be sold out in a rush, which is that pace's record alone" {
   set_time_limit(120s)
-  tab = open_blank_tab()
-  tab.store(:local, "is_sound_on", "false")
-  tab.visit("/")
-  tab.set_frame_rate(10)
-  tab.click("Rush hour")
-  choose_market(tab, "Odd Lots")
+  tab = open_quiet_game(market: "Odd Lots", pace: "Rush hour")
   for index, height in stalls.all(Date { year: 2027, month: 3, day: 1 })[2].market.solution {
     aim_and_release(tab, height)
     expect becomes_true(3s, () => tab.is_visible(words_after_throw(index == 11)))
@@ -72,7 +60,7 @@ test "a market with heights missing can be sold out in a rush, which is that pac
 }
 
 test "a rush waits for the first throw, and for none after that" {
-  tab = open_rush()
+  tab = open_game(pace: "Rush hour", frame_rate: 20)
   wait(5s)
   expect thrown(tab) == "" and tab.count(css(".fuse")) == 0
   aim_and_release(tab, 3)
@@ -81,7 +69,7 @@ test "a rush waits for the first throw, and for none after that" {
 }
 
 test "the fuse burns down to the beat" {
-  tab = open_rush()
+  tab = open_game(pace: "Rush hour", frame_rate: 20)
   aim_and_release(tab, 1)
 
   // This is two thirds of a 1950 ms beat.
@@ -90,7 +78,7 @@ test "the fuse burns down to the beat" {
 }
 
 test "Pause stops a rush on the next beat, and Space goes on with it" {
-  tab = open_rush()
+  tab = open_game(pace: "Rush hour", frame_rate: 20)
   aim_and_release(tab, 4)
   tab.click("Pause")
   wait(10s)
@@ -101,7 +89,7 @@ test "Pause stops a rush on the next beat, and Space goes on with it" {
 }
 
 test "Escape pauses a rush, but a fish that was let go still leaves on its beat" {
-  tab = open_rush()
+  tab = open_game(pace: "Rush hour", frame_rate: 20)
   aim_and_release(tab, 4)
   aim_and_release(tab, 2)
   tab.press("escape")
@@ -110,7 +98,7 @@ test "Escape pauses a rush, but a fish that was let go still leaves on its beat"
 }
 
 test "leaving the tab pauses a rush, and gives up the hold" {
-  tab = open_rush()
+  tab = open_game(pace: "Rush hour", frame_rate: 20)
   aim_and_release(tab, 4)
   tab.key_down("space")
   tab.hide()
@@ -121,7 +109,7 @@ test "leaving the tab pauses a rush, and gives up the hold" {
 }
 
 test "opening the help pauses a rush, and closing it gives Space back to the game" {
-  tab = open_rush()
+  tab = open_game(pace: "Rush hour", frame_rate: 20)
   aim_and_release(tab, 4)
   tab.click("How to play")
   wait(10s)
@@ -133,7 +121,7 @@ test "opening the help pauses a rush, and closing it gives Space back to the gam
 }
 
 test "going to the markets pauses a rush, and Space goes on with it" {
-  tab = open_rush()
+  tab = open_game(pace: "Rush hour", frame_rate: 20)
   aim_and_release(tab, 4)
   tab.click(role(:button, "Markets"))
   wait(5s)
@@ -144,8 +132,7 @@ test "going to the markets pauses a rush, and Space goes on with it" {
 
 test "no button in the toolbar leaves a rush running out of sight, or takes Space from the game" {
   set_time_limit(120s)
-  tab = open_rush()
-  tab.set_frame_rate(10)
+  tab = open_game(pace: "Rush hour", frame_rate: 10)
   for button in [".segmented", ".actions", ".extras"].flat_map(group => buttons_in(tab, group)) {
     tab.click("Rush hour")
     tab.click("Start over")
@@ -171,5 +158,5 @@ test "Markets brings the markets into view, and Tab then goes to the first" {
   markets = tab.bounding_box(css("#markets"))
   expect markets.y >= 0.0 and markets.y + markets.height <= 800.0
   tab.press("tab")
-  expect tab.is_focused(css("#markets button", showing: "First Light"))
+  expect tab.is_focused(card_of("First Light"))
 }
