@@ -1,7 +1,7 @@
 // Take back and Hint, and the practice that they begin.
 import test_tabs { BrowserTab, becomes_true, css, role, wait }
 import ./player { aim_and_release, open_page, open_quiet_game, throw_all }
-import ./screen { advice, in_hand, is_inside, is_practice, scores, thrown, window_box }
+import ./screen { advice, card_record, in_hand, is_inside, is_practice, scores, thrown, window_box }
 
 with test_tabs
 
@@ -28,7 +28,7 @@ test "Take back undoes a drop, and makes the round practice" {
   expect tab.is_visible("Sold out in practice") and tab.is_visible("6 of 6")
   expect not tab.is_visible("New best") and scores(tab) == ["6/6", "6", "2"]
   tab.reload()
-  expect tab.texts(css("#markets .record"))[0] == "Best streak 2"
+  expect card_record(tab, "First Light") == "Best streak 2"
   expect tab.is_visible("Play First Light")
 }
 
@@ -96,7 +96,7 @@ test "Z does nothing before the first throw, and a round that's taken back to th
   throw_all(tab, [4, 1, 1, 3, 1, 2])
   wait(1s)
   expect tab.is_visible("Sold out in practice")
-  expect tab.texts(css("#markets .record"))[0] == "No streak yet"
+  expect card_record(tab, "First Light") == "No streak yet"
 }
 
 test "practice lasts until a new round, and pausing and Show me don't begin it" {

@@ -3,7 +3,8 @@ import test_tabs { BrowserTab, becomes_true, css, open_tab, role, wait }
 import ./player { aim_and_release, choose_market, open_game, open_quiet_game, throw_all }
 import ./samples { first_light_sold_out, saved_text }
 import ./screen {
-  advice, best_chart, in_hand, is_inside, is_practice, scores, thrown, title, window_box,
+  advice, best_chart, card_record, in_hand, is_inside, is_practice, scores, thrown, title,
+  window_box,
 }
 
 with test_tabs
@@ -19,7 +20,6 @@ fn open_backwards(name: Str) -> BrowserTab {
 
 fn is_on(tab: BrowserTab) -> Bool { tab.attribute("Backwards", "aria-pressed") == "true" }
 fn best(tab: BrowserTab) -> Text { scores(tab)[2] }
-fn harbor_card(tab: BrowserTab) -> Text { tab.texts(css("#markets .record"))[1] }
 
 fn ends_with(tab: BrowserTab, verdict: Str) -> Bool {
   becomes_true(10s, () => tab.is_visible(verdict))
@@ -36,7 +36,7 @@ test "a market that's sold out backwards leaves its card alone, and the next one
 
   throw_all(tab, harbor_backwards)
   expect ends_with(tab, "Sold out!") and tab.is_visible("10 of 10") and tab.is_visible("New best")
-  expect harbor_card(tab) == "No streak yet"
+  expect card_record(tab, "Harbor Steps") == "No streak yet"
   expect tab.texts(css(`#markets [aria-current="true"] b`)) == ["Harbor Steps"]
   tab.click("Next market")
   expect title(tab) == "Odd Lots" and in_hand(tab) == ["Coho"]
@@ -60,7 +60,7 @@ test "each direction keeps its own best streak and chart, through a reload" {
   expect best(tab) == "3" and best_chart(tab) == "Throws of 4 4 1 4 2, with a streak of 3"
   tab.click("Backwards")
   expect best(tab) == "2" and best_chart(tab) == "Throws of 5 2 4 1, with a streak of 2"
-  expect harbor_card(tab) == "Best streak 3"
+  expect card_record(tab, "Harbor Steps") == "Best streak 3"
 }
 
 test "the forward answer loses backwards, and the receipt's buttons stay backwards" {

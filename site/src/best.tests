@@ -1,7 +1,7 @@
 import test_tabs { BrowserTab, css, role, wait }
 import ./player { choose_market, open_game, open_page, throw_all }
 import ./samples { first_light_one_sale, first_light_sold_out, harbor_one_sale, saved_text }
-import ./screen { best_chart, card_records, scores }
+import ./screen { best_chart, card_record, card_records, scores }
 
 with test_tabs
 
@@ -91,7 +91,7 @@ test "a market that was sold out while storage was full is saved when it's sold 
   throw_all(tab, [4, 1, 1, 3, 1, 2])
   wait(1s)
   tab.reload()
-  expect card_records(tab)[0] == "Sold out"
+  expect card_record(tab, "First Light") == "Sold out"
 }
 
 test "once storage works again, finishing any round saves every record that's on show" {
@@ -130,7 +130,7 @@ test "practice saves a streak that couldn't be saved before it, and none of its 
   wait(1s)
   expect tab.is_visible("Sold out in practice") and tab.count(role(:alert)) == 0
   tab.reload()
-  expect card_records(tab)[0] == "Best streak 1"
+  expect card_record(tab, "First Light") == "Best streak 1"
   expect tab.stored(:local, "records") == saved_text([first_light_one_sale])
 }
 
@@ -223,9 +223,9 @@ test "after a failed save, a tab doesn't shorten the record that another has sav
   wait(2s)
   expect first.is_visible("Closing time") and not first.is_visible("New best")
   for tab in [first, second] {
-    expect card_records(tab)[0] == "Sold out"
+    expect card_record(tab, "First Light") == "Sold out"
     tab.reload()
-    expect card_records(tab)[0] == "Sold out"
+    expect card_record(tab, "First Light") == "Sold out"
   }
 }
 
@@ -280,5 +280,5 @@ test "after a failed save, a round that ends has only to beat the record that's 
   wait(1s)
   expect tab.is_visible("New best")
   tab.reload()
-  expect card_records(tab)[0] == "Best streak 3"
+  expect card_record(tab, "First Light") == "Best streak 3"
 }

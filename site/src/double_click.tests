@@ -133,7 +133,7 @@ test "after a double click on Got it, Space throws in a round that isn't practic
 
 // Everything that scrolls the page, opens or closes something, or gives its place to another.
 type Mover =
-  | card(number: Int)
+  | card(market: Text)
   | markets
   | your_turn
   | how_to_play
@@ -143,8 +143,8 @@ type Mover =
   | go_back_there
 
 const movers: List<Mover> = [
-  :card(1), :card(2), :card(3), :card(4), :markets, :your_turn, :how_to_play, :got_it,
-  :outside_help, :dismiss, :go_back_there,
+  :card("First Light"), :card("Harbor Steps"), :card("Odd Lots"), :card("High Rafters"), :markets,
+  :your_turn, :how_to_play, :got_it, :outside_help, :dismiss, :go_back_there,
 ]
 
 // Starts afresh, with a round under way, and gives the box that's to be clicked.
@@ -155,9 +155,9 @@ fn bring_up(tab: BrowserTab, mover: Mover) -> BoundingBox {
   tab.press("space")
   throw_all(tab, [1])
   target = match mover {
-    :card(number) => {
+    :card(market) => {
       tab.click(markets)
-      css("#markets li:nth-child({number}) button")
+      card_of(market)
     }
     :markets => markets
     :your_turn => {

@@ -2,7 +2,7 @@
 import test_tabs { BrowserTab, becomes_true, css, open_blank_tab, open_tab, role, wait }
 import ./player { aim_and_release, open_game, throw_all }
 import ./samples { first_light_sold_out, harbor_one_sale, saved_text }
-import ./screen { in_hand, pace_on, scores, thrown }
+import ./screen { card_record, in_hand, pace_on, scores, thrown }
 
 with test_tabs
 
@@ -51,8 +51,6 @@ test "taking over just as a showing ends isn't undone by the next showing" {
   expect in_hand(tab) == ["Masu"] and scores(tab) == ["1/6", "1", "1"]
 }
 
-fn first_record(tab: BrowserTab) -> Text { tab.texts(css("#markets .record"))[0] }
-
 test "a reload keeps Rush hour and shows its records, and a damaged pace loses none of them" {
   set_time_limit(120s)
   tab = open_game()
@@ -66,16 +64,17 @@ test "a reload keeps Rush hour and shows its records, and a damaged pace loses n
 
   expect becomes_true(5s, () => tab.is_visible("Sold out!"))
   tab.reload()
-  expect pace_on(tab) == "Rush hour" and first_record(tab) == "Sold out"
+  expect pace_on(tab) == "Rush hour" and card_record(tab, "First Light") == "Sold out"
   expect tab.is_visible("Play Harbor Steps")
 
   for damaged in ["", `"rus`, `"sprint"`, "7"] {
     tab.store(:local, "pace", damaged)
     tab.reload()
-    expect pace_on(tab) == "Take your time" and first_record(tab) == "No streak yet"
+    expect pace_on(tab) == "Take your time" and card_record(tab, "First Light") == "No streak yet"
     expect tab.is_visible("Play First Light")
     tab.click("Rush hour")
-    expect first_record(tab) == "Sold out" and tab.texts(css("#best strong")) == ["All 6 in a row"]
+    expect card_record(tab, "First Light") == "Sold out"
+      and tab.texts(css("#best strong")) == ["All 6 in a row"]
   }
 }
 
@@ -116,7 +115,7 @@ test "choosing a pace leaves another tab's round alone, and its streak is filed 
   throw_all(first, [3, 1, 2])
   wait(1s)
   expect first.is_visible("Sold out!") and scores(first) == ["6/6", "6", "6"]
-  expect pace_on(second) == "Rush hour" and first_record(second) == "No streak yet"
+  expect pace_on(second) == "Rush hour" and card_record(second, "First Light") == "No streak yet"
   expect first.stored(:local, "records") == saved_text([first_light_sold_out])
 
   first.click("Play again")

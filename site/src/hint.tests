@@ -1,11 +1,11 @@
 import time { Date }
 import ./market { Recipe }
-import ./samples { every_way, played }
+import ./samples { every_way, market_named, played }
 import ./stalls
 
-const markets = stalls.all(Date { year: 2027, month: 3, day: 1 }).map(stall => stall.market)
-const cannery_row = markets[4]
-const ferry_dock = markets[5]
+const first_light = market_named("First Light")
+const cannery_row = market_named("Cannery Row")
+const ferry_dock = market_named("Ferry Dock")
 
 // The throws that the round ends with, if every hint is followed from here.
 fn follow_hints(market: Market, from: [Height]) -> List<Height> {
@@ -32,10 +32,10 @@ test "any way to sell out counts, and the hint is for the soonest ticket that le
 }
 
 test "the first throw or the last can lose the market, and there's no hint with the ice empty" {
-  expect losing_throw(played(markets[0], [1])) == 0
-  lost = played(markets[0], [4, 1, 1, 3, 1, 1])
+  expect losing_throw(played(first_light, [1])) == 0
+  lost = played(first_light, [4, 1, 1, 3, 1, 1])
   expect losing_throw(lost) == 5 and hint_for(lost) is none
-  won = played(markets[0], [4, 1, 1, 3, 1, 2])
+  won = played(first_light, [4, 1, 1, 3, 1, 2])
   expect losing_throw(won) is none and hint_for(won) is none
 }
 

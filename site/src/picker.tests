@@ -1,5 +1,5 @@
-import test_tabs { css, open_blank_tab, wait }
-import ./player { choose_market, open_game, throw_all }
+import test_tabs { css, in_row, open_blank_tab, wait }
+import ./player { choose_market, open_game, open_page, throw_all }
 import ./screen { card_records, in_hand, scores, title }
 
 with test_tabs
@@ -19,6 +19,13 @@ test "choosing a market starts it, and Space then throws" {
   expect in_hand(tab) == ["Sockeye"]
 }
 
+test "the cards are in order of difficulty, and then comes the day's" {
+  expect open_page().texts(css("#markets b")) == [
+    "First Light", "Harbor Steps", "Odd Lots", "High Rafters", "Cannery Row", "Ferry Dock",
+    "The Salmon Run", "Catch of the Day",
+  ]
+}
+
 test "each card has its own market's record, at the current pace" {
   set_time_limit(120s)
   tab = open_game()
@@ -27,14 +34,14 @@ test "each card has its own market's record, at the current pace" {
   choose_market(tab, "Harbor Steps")
   throw_all(tab, [4, 4, 1, 4])
   expect card_records(tab) == ["Sold out", "Best streak 2", "No streak yet"]
-  expect tab.name_of(css("#markets li:nth-child(2) .arcs"))
+  expect tab.name_of(in_row("Harbor Steps", css(".arcs")))
     == "Throws of 4 4 1 4, with a streak of 2"
   tab.click("Rush hour")
   expect card_records(tab) == ["No streak yet", "No streak yet", "No streak yet"]
 }
 
 test "the catch of the day goes by the player's own date" {
-  // The clock starts at 09:00 UTC on March 1, when it's still February in Honolulu.
+  // When the test's clock starts, it's still the day before in Honolulu.
   tab = open_blank_tab(browser: "honolulu")
   tab.set_time_zone("Pacific/Honolulu")
   tab.visit("/")

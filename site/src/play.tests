@@ -1,5 +1,4 @@
-import time { Date }
-import ./samples { small_market }
+import ./samples { after_test_day, small_market }
 import ./stalls
 
 fn Play.wait(edit self, ms: Int) {
@@ -87,7 +86,7 @@ test "a frame that comes very late doesn't skip heights" {
 
 // Unlike the fishmonger, this player stops to think before each throw, and holds by the clock.
 test "every market can be sold out in a rush, by holds at either end of each height's window" {
-  market = stalls.all(Date { year: 2027, month: 3, day: each(1..=4) })[each(0..8)].market
+  market = stalls.all(after_test_day(each(0..4)))[each(0..8)].market
   (thinking_ms, late_ms) = (each(0, 950), each(0, 240))
   var play = Play(market, :rush)
   for fish, height in market.solution {

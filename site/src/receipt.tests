@@ -1,9 +1,7 @@
 import test_tabs { BrowserTab, becomes_true, css, wait }
-import time { Date }
 import ./player { open_game, open_quiet_game, throw_all }
-import ./samples { first_light_sold_out, saved_text }
+import ./samples { first_light_sold_out, market_named, saved_text }
 import ./screen { in_hand, is_practice, scores, thrown, title }
-import ./stalls
 
 with test_tabs
 
@@ -140,7 +138,7 @@ test "the day's market has no next one to offer, when it's sold out in practice"
   set_time_limit(120s)
   tab = open_quiet_game(market: "Catch of the Day")
   tab.press("h")
-  throw_all(tab, stalls.all(Date { year: 2027, month: 3, day: 1 })[7].market.solution)
+  throw_all(tab, market_named("Catch of the Day").solution)
   expect becomes_true(5s, () => tab.is_visible("Sold out in practice"))
   expect buttons(tab) == ["Play again"]
 }

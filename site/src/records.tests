@@ -1,6 +1,4 @@
-import time { Date }
-import ./samples { played, saved_text, small_market }
-import ./stalls
+import ./samples { played, saved_text, small_market, stall_named }
 
 test "only a longer streak replaces a record" {
   market = small_market()
@@ -71,9 +69,9 @@ test "an empty set is readable, however it's written" {
   expect from_text(each(`{}`, `{"by_key":{}}`, `{ "by_key": {}, "version": 2 }`)) == Records {}
 }
 
-const places = stalls.all(Date { year: 2027, month: 3, day: 1 })
-
 // Records that are already on people's devices are found by these.
-expect key(places[0], :patient) == "first-light/patient"
-expect key(places[7], :rush) == "day-2027-03-01/rush"
-expect places[1].backwards().map(turned => key(turned, :rush)) == "harbor-steps/rush/backwards"
+expect key(stall_named("First Light"), :patient) == "first-light/patient"
+expect key(stall_named("Catch of the Day"), :rush) == "day-2027-03-01/rush"
+
+expect stall_named("Harbor Steps").backwards().map(turned => key(turned, :rush))
+  == "harbor-steps/rush/backwards"

@@ -1,6 +1,19 @@
 // Markets, rounds and saved records, for other files' tests.
+import time { Date }
 import ./market { Height, Market, Recipe }
 import ./round { Round }
+import ./stalls { Stall }
+
+// A page test's clock starts on this day, at 09:00 UTC.
+pub const test_day = Date { year: 2027, month: 3, day: 1 }
+
+pub fn after_test_day(days: Int) -> Date { test_day.plus_days(days) else panic("it's in range") }
+
+pub fn stall_named(name: Str) -> Stall {
+  stalls.all(test_day).first_where(stall => stall.name == name) else panic("there's no {name}")
+}
+
+pub fn market_named(name: Str) -> Market { stall_named(name).market }
 
 // This one is small enough to work out by hand.
 //

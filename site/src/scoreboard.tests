@@ -1,8 +1,7 @@
 import test_tabs { BrowserTab, becomes_true, css, wait }
-import time { Date }
 import ./player { aim_and_release, choose_market, open_game, open_quiet_game, throw_all }
+import ./samples { market_named }
 import ./screen { advice, scores, thrown }
-import ./stalls
 
 with test_tabs
 
@@ -66,7 +65,7 @@ test "all through the longest market, at either pace, the ticket that's named is
   set_time_limit(120s)
   tab = open_quiet_game(market: "The Salmon Run", pace: each("Take your time", "Rush hour"))
   var named = 0
-  for height in stalls.all(Date { year: 2027, month: 3, day: 1 })[6].market.solution {
+  for height in market_named("The Salmon Run").solution {
     expect becomes_true(3s, () => tab.is_visible("Longer is higher"))
     sentence = advice(tab)
     tab.key_down("space")

@@ -26,8 +26,15 @@ pub fn best_chart(tab: BrowserTab) -> Text { tab.name_of(css("#best .arcs")) }
 
 pub fn card_of(market: Str) -> Text { css("#markets button", showing: market) }
 
-// What the first three cards say of their records: First Light's, Harbor Steps' and Odd Lots'.
-pub fn card_records(tab: BrowserTab) -> List<Text> { tab.texts(css("#markets .record"))[..3] }
+// What a market's card says of its record.
+pub fn card_record(tab: BrowserTab, market: Str) -> Text {
+  card = tab.texts(css("#markets b")).find(market) else panic("{market} has no card")
+  tab.texts(css("#markets .record"))[card]
+}
+
+pub fn card_records(tab: BrowserTab) -> List<Text> {
+  ["First Light", "Harbor Steps", "Odd Lots"].map(market => card_record(tab, market))
+}
 
 pub fn window_box(width: Int, height: Int) -> BoundingBox {
   BoundingBox { x: 0.0, y: 0.0, width: F64(width), height: F64(height) }

@@ -1,8 +1,6 @@
 import ./market { Height }
 import ./salmon { Salmon }
-import ./samples { played }
-
-const today = Date { year: 2027, month: 3, day: 1 }
+import ./samples { after_test_day, played, test_day }
 
 fn initials(fish: [Salmon]) -> Text { fish.map(kind => "{kind.initial}").join("") }
 
@@ -34,7 +32,7 @@ fn is_won_by_nearest_ticket(market: Market) -> Bool {
 
 // Saved records are replayed on these, so they mustn't change.
 test "each stall keeps its ice and its tickets" {
-  expect all(today).map(it => "{initials(it.market.ice)} {initials(it.market.tickets)}") == [
+  expect all(test_day).map(it => "{initials(it.market.ice)} {initials(it.market.tickets)}") == [
     "SKMKPC KMSPKC",
     "KSPSKCPKSC PKSKSCKCPS",
     "CSKPSCSPKCKP KPCSSPKCSPKC",
@@ -53,7 +51,7 @@ fn terms(stall: Stall) -> Text {
 
 // A record would be lost if its id changed, and misread if its heights or its opening did.
 test "each stall keeps its id, its heights and its opening" {
-  expect all(today).map(terms) == [
+  expect all(test_day).map(terms) == [
     "first-light: heights 1234, opening 2",
     "harbor-steps: heights 12345, opening 3",
     "odd-lots: heights 135, opening 3",
@@ -63,7 +61,7 @@ test "each stall keeps its id, its heights and its opening" {
     "salmon-run: heights 13457, opening 4",
     "day-2027-03-01: heights 12456, opening 4",
   ]
-  expect [2, 3, 4].map(day => terms(catch_of_the_day(Date { year: 2027, month: 3, day }))) == [
+  expect [1, 2, 3].map(days => terms(catch_of_the_day(after_test_day(days)))) == [
     "day-2027-03-02: heights 1234567, opening 4",
     "day-2027-03-03: heights 23456, opening 4",
     "day-2027-03-04: heights 13457, opening 4",
@@ -81,7 +79,7 @@ test "the blurbs tell the truth" {
 test "every day for three years is a new market, which takes juggling and can be won" {
   var seen = Set<Text>()
   for offset in 0..3 * 365 {
-    market = catch_of_the_day(today.plus_days(offset) else panic("it's in range")).market
+    market = catch_of_the_day(after_test_day(offset)).market
     expect market.ice != market.tickets
     expect played(market, market.solution).sold() == 18
     seen.add(initials(market.tickets))
@@ -103,7 +101,7 @@ test "a stall that's backwards has its ice and tickets reversed, and its own ter
 }
 
 test "First Light, Cannery Row and some days can't be sold out backwards" {
-  expect all(today).filter(stall => stall.backwards() is none).map(stall => stall.id)
+  expect all(test_day).filter(stall => stall.backwards() is none).map(stall => stall.id)
     == ["first-light", "cannery-row", "day-2027-03-01"]
 }
 

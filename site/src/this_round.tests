@@ -1,12 +1,11 @@
 import test_tabs { BoundingBox, BrowserTab, becomes_true, css, wait }
-import time { Date }
 import ./player { open_quiet_game, throw_all }
+import ./samples { market_named }
 import ./screen { is_inside, thrown, window_box }
-import ./stalls
 
 with test_tabs
 
-const solution = stalls.all(Date { year: 2027, month: 3, day: 1 })[6].market.solution
+const solution = market_named("The Salmon Run").solution
 const phone = (390, 800)
 const chart_window = "#chart-window"
 

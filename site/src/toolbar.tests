@@ -1,8 +1,7 @@
 import test_tabs { BrowserTab, becomes_true, css, role, wait }
-import time { Date }
 import ./player { aim_and_release, open_game, open_quiet_game, throw_all }
+import ./samples { market_named }
 import ./screen { card_of, in_hand, scores, thrown }
-import ./stalls
 
 with test_tabs
 
@@ -48,7 +47,7 @@ test "a rush can be played perfectly, a throw to a beat" {
 test "a market with heights missing can be sold out in a rush, which is that pace's record alone" {
   set_time_limit(120s)
   tab = open_quiet_game(market: "Odd Lots", pace: "Rush hour")
-  for index, height in stalls.all(Date { year: 2027, month: 3, day: 1 })[2].market.solution {
+  for index, height in market_named("Odd Lots").solution {
     aim_and_release(tab, height)
     expect becomes_true(3s, () => tab.is_visible(words_after_throw(index == 11)))
   }

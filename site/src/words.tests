@@ -1,11 +1,11 @@
 import time { Date }
 import ./market { Height }
-import ./samples { played }
+import ./samples { market_named, played }
 import ./stalls
 
 test "the advice gives a ticket's number only when there's one to hold for" {
-  first_light = stalls.first_light.market
-  ferry_dock = stalls.all(Date { year: 2027, month: 3, day: 1 })[5].market
+  first_light = market_named("First Light")
+  ferry_dock = market_named("Ferry Dock")
   expect advice(played(ferry_dock, [7, 4, 4, 1])) == "Hold until Pink No. 8 lights up, then let go."
   expect advice(played(first_light, [])) == "Hold until Sockeye No. 3 lights up, then let go."
   expect advice(played(first_light, [4])) == "A quick tap is enough for this King."
