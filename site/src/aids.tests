@@ -1,5 +1,5 @@
 // Take back and Hint, and the practice that they begin.
-import test_tabs { BrowserTab, becomes_true, css, role, wait }
+import test_tabs { BrowserTab, becomes_true, css, wait }
 import ./player { aim_and_release, open_page, open_quiet_game, throw_all }
 import ./screen { advice, card_record, in_hand, is_inside, is_practice, scores, thrown, window_box }
 
@@ -307,27 +307,4 @@ test "on a phone, upright or sideways, all four buttons and the whole bubble are
     tab.click("Take back")
     throw_all(tab, [4])
   }
-}
-
-test "a double click on a market's card doesn't ask for the hint that scrolls under it" {
-  tab = open_quiet_game()
-  button = tab.bounding_box("Hint")
-  tab.click(role(:button, "Markets"))
-  cards = tab.bounding_boxes(css("#markets button"))
-  index = cards.find_where(card => card.overlaps(button)) else panic("no card is in Hint's place")
-  card = cards[index]
-  x = (max(card.x, button.x) + min(card.x + card.width, button.x + button.width)) / 2.0
-  y = (max(card.y, button.y) + min(card.y + card.height, button.y + button.height)) / 2.0
-  tab.point_at(css("#markets li:nth-child({index + 1}) button"), x - card.x, y - card.y)
-  for _ in 0..2 {
-    tab.pointer_down()
-    tab.pointer_up()
-    wait(100ms)
-  }
-
-  expect not is_practice(tab) and tab.is_focused("Hold to throw")
-  wait(500ms)
-  tab.pointer_down()
-  tab.pointer_up()
-  expect is_practice(tab)
 }

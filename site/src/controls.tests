@@ -1,7 +1,8 @@
 // The ways to hold the button, and how they get along.
-import test_tabs { BrowserTab, css, role, wait }
-import ./player { choose_market, open_game, open_quiet_game, throw_button }
-import ./screen { thrown, title }
+import test_tabs { BrowserTab, wait }
+import ./inputs { Input, assistive_click, begin_hold, end_hold }
+import ./player { open_game, open_quiet_game, throw_button }
+import ./screen { is_left_with, thrown }
 
 with test_tabs
 
@@ -28,45 +29,12 @@ test "a second finger that brushes the button doesn't throw the fish" {
   expect thrown(tab) == "4"
 }
 
-// When a switch or a voice command activates a button, Chromium sends a whole click from a mouse,
-// all at once and with no pressure.
-fn assistive_click(tab: BrowserTab) {
-  for event in ["pointerdown", "pointerup", "click"] { tab.fire_event(throw_button, event) }
-}
-
 test "one voice command starts a hold, and another ends it" {
   tab = open_game()
-  assistive_click(tab)
+  assistive_click(tab, throw_button)
   wait(1500ms)
-  assistive_click(tab)
+  assistive_click(tab, throw_button)
   expect thrown(tab) == "4"
-}
-
-// Not every browser reports a mouse's pressure.
-type Input = space | enter | mouse | weightless_mouse | finger | bare_click | assistive_click
-
-fn begin_hold(tab: BrowserTab, input: Input) {
-  match input {
-    :space | :enter => tab.key_down(input.name)
-    :mouse => {
-      tab.hover(throw_button)
-      tab.pointer_down()
-    }
-    :finger => tab.finger_down(throw_button, 40.0, 40.0)
-    :weightless_mouse => tab.fire_event(throw_button, "pointerdown")
-    :bare_click => tab.fire_event(throw_button, "click")
-    :assistive_click => assistive_click(tab)
-  }
-}
-
-fn end_hold(tab: BrowserTab, input: Input) {
-  match input {
-    :space | :enter => tab.key_up(input.name)
-    :mouse => tab.pointer_up()
-    :finger => tab.finger_up()
-    :weightless_mouse => for event in ["pointerup", "click"] { tab.fire_event(throw_button, event) }
-    :bare_click | :assistive_click => begin_hold(tab, input)
-  }
 }
 
 // The ways in which a hold can end with nothing thrown.
@@ -94,10 +62,6 @@ fn make_false_start(tab: BrowserTab, false_start: FalseStart) {
       tab.pointer_up()
     }
   }
-}
-
-fn is_left_with(tab: BrowserTab, throws: Str) -> Bool {
-  thrown(tab) == throws and tab.count(css(".aimed")) == 0
 }
 
 // In these tests, a hold of 700 ms is a throw of 2.
@@ -202,101 +166,4 @@ test "at each edge of the button, a pointer that stays throws, and one that slid
 
     tab.click("Start over")
   }
-}
-
-// Opens the page at the fishmonger's show, with this pace on.
-fn open_show(pace: Str) -> BrowserTab {
-  tab = open_quiet_game(pace: pace)
-  tab.click("Show me")
-  tab
-}
-
-fn press_mouse(tab: BrowserTab, time: Duration) {
-  tab.pointer_down()
-  wait(time)
-  tab.pointer_up()
-}
-
-test "a double click on Your turn starts the market, and throws nothing" {
-  tab = open_show(each("Take your time", "Rush hour"))
-  tab.hover("Your turn")
-  press_mouse(tab, 60ms)
-  wait(100ms)
-  press_mouse(tab, 60ms)
-  wait(5s)
-  expect title(tab) == "First Light" and tab.is_visible(throw_button)
-  expect is_left_with(tab, "")
-}
-
-test "a double click on a market's card throws nothing, though the big button scrolls under it" {
-  set_time_limit(120s)
-  tab = open_quiet_game()
-  (width, height) = each((1280, 800), (360, 680))
-  tab.resize(width, height)
-  button = tab.bounding_box(throw_button)
-  tab.click(role(:button, "Markets"))
-  cards = tab.bounding_boxes(css("#markets button"))
-  expect cards.any(card => card.overlaps(button))
-  for index, card in cards {
-    if not card.overlaps(button) { continue }
-
-    // This is the middle of the part of the card that the big button will cover.
-    x = (max(card.x, button.x) + min(card.x + card.width, button.x + button.width)) / 2.0
-    y = (max(card.y, button.y) + min(card.y + card.height, button.y + button.height)) / 2.0
-    tab.point_at(css("#markets li:nth-child({index + 1}) button"), x - card.x, y - card.y)
-    press_mouse(tab, 60ms)
-    wait(100ms)
-    press_mouse(tab, 60ms)
-    expect tab.is_focused(throw_button) and is_left_with(tab, "")
-    wait(1s)
-    tab.click(role(:button, "Markets"))
-  }
-}
-
-test "a mouse or a finger throws only if it's let go over half a second after Your turn" {
-  set_time_limit(120s)
-  tab = open_show(each("Take your time", "Rush hour"))
-  input = each(Input.mouse, :finger)
-  for (delay, hold, throws) in [
-    (0ms, 0ms, ""),
-    (100ms, 60ms, ""),
-    (10ms, 480ms, ""),
-    (450ms, 60ms, "1"),
-    (200ms, 1400ms, "4"),
-    (1s, 0ms, "1"),
-  ] {
-    if input == :finger { tab.tap("Your turn") } else { tab.click("Your turn") }
-    wait(delay)
-    begin_hold(tab, input)
-    wait(hold)
-    end_hold(tab, input)
-    expect is_left_with(tab, throws)
-    if throws == "" { expect tab.count(css(".fuse")) == 0 }
-    tab.click("Show me")
-  }
-}
-
-test "keys and switches throw straight after Your turn" {
-  set_time_limit(120s)
-  tab = open_show("Take your time")
-  for input in [Input.space, :enter, :bare_click, :assistive_click] {
-    tab.click("Your turn")
-    begin_hold(tab, input)
-    wait(300ms)
-    end_hold(tab, input)
-    expect is_left_with(tab, "1")
-    tab.click("Show me")
-  }
-}
-
-test "a tap that can't be part of a double click throws straight after a round starts" {
-  tab = open_show("Take your time")
-  tab.press_in("Your turn", "enter")
-  tab.click(throw_button)
-  expect is_left_with(tab, "1")
-
-  // This card is at the far side of the window from the big button.
-  choose_market(tab, "First Light")
-  tab.click(throw_button)
-  expect is_left_with(tab, "1")
 }

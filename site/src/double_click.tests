@@ -1,9 +1,11 @@
 // Double clicks whose first click puts something else under the pointer.
 import test_tabs { BoundingBox, BrowserTab, css, role, wait }
+import ./inputs { Input, assistive_click, begin_hold, end_hold }
 import ./player {
   aim_and_release, choose_market, click_and_settle, let_click_settle, open_quiet_game, throw_all,
+  throw_button,
 }
-import ./screen { card_of, is_practice, pace_on, thrown, title }
+import ./screen { card_of, is_left_with, is_practice, pace_on, thrown, title }
 
 with test_tabs
 
@@ -59,6 +61,16 @@ fn click_twice(tab: BrowserTab, spot: Spot, gesture: Gesture) {
   wait(1s)
 }
 
+// A real hand keeps the button down for a moment. The pointer stays where it is.
+fn double_click_by_hand(tab: BrowserTab) {
+  for gap in [0ms, 100ms] {
+    wait(gap)
+    tab.pointer_down()
+    wait(60ms)
+    tab.pointer_up()
+  }
+}
+
 // The middle of the part that two boxes share.
 fn shared_spot(a: BoundingBox, b: BoundingBox) -> Spot {
   Spot {
@@ -93,6 +105,45 @@ test "a double click on a card starts that market, whatever scrolls under it, an
   aim_and_release(tab, 4)
   expect title(tab) == market and pace_on(tab) == "Take your time"
   expect thrown(tab) == "4" and not is_practice(tab)
+}
+
+test "a double click on a market's card throws nothing, though the big button scrolls under it" {
+  set_time_limit(120s)
+  tab = open_quiet_game()
+  (width, height) = each((1280, 800), (360, 680))
+  tab.resize(width, height)
+  button = tab.bounding_box(throw_button)
+  tab.click(markets)
+  cards = tab.bounding_boxes(css("#markets button"))
+  expect cards.any(card => card.overlaps(button))
+  for card in cards {
+    if not card.overlaps(button) { continue }
+    point_at(tab, shared_spot(card, button))
+    double_click_by_hand(tab)
+    expect tab.is_focused(throw_button) and is_left_with(tab, "")
+    wait(1s)
+    tab.click(markets)
+  }
+}
+
+test "a double click on a market's card doesn't ask for the hint that scrolls under it" {
+  tab = open_quiet_game()
+  button = tab.bounding_box("Hint")
+  tab.click(markets)
+  cards = tab.bounding_boxes(css("#markets button"))
+  card = cards.first_where(it => it.overlaps(button)) else panic("no card is in Hint's place")
+  point_at(tab, shared_spot(card, button))
+  for _ in 0..2 {
+    tab.pointer_down()
+    tab.pointer_up()
+    wait(100ms)
+  }
+
+  expect not is_practice(tab) and tab.is_focused("Hold to throw")
+  wait(500ms)
+  tab.pointer_down()
+  tab.pointer_up()
+  expect is_practice(tab)
 }
 
 test "a double click on Markets keeps the round, and both clicks on Take back count" {
@@ -256,11 +307,7 @@ test "a key or a switch doesn't wait to press what a click has put there" {
   click_and_settle(tab, markets)
   card = tab.bounding_box(card_of("First Light"))
   click_once(tab, shared_spot(card, place), :clicks(0ms))
-  if each(true, false) {
-    tab.press_in("Hint", "enter")
-  } else {
-    for event in ["pointerdown", "pointerup", "click"] { tab.fire_event("Hint", event) }
-  }
+  if each(true, false) { tab.press_in("Hint", "enter") } else { assistive_click(tab, "Hint") }
 
   expect is_practice(tab)
 }
@@ -286,4 +333,68 @@ test "after the help closes, a press on the big button counts only if it's held 
   tab.press("escape")
   wait(3s)
   expect thrown(tab) == throws
+}
+
+// Opens the page at the fishmonger's show, with this pace on.
+fn open_show(pace: Str) -> BrowserTab {
+  tab = open_quiet_game(pace: pace)
+  tab.click("Show me")
+  tab
+}
+
+test "a double click on Your turn starts the market, and throws nothing" {
+  tab = open_show(each("Take your time", "Rush hour"))
+  tab.hover("Your turn")
+  double_click_by_hand(tab)
+  wait(5s)
+  expect title(tab) == "First Light" and tab.is_visible(throw_button)
+  expect is_left_with(tab, "")
+}
+
+test "a mouse or a finger throws only if it's let go over half a second after Your turn" {
+  set_time_limit(120s)
+  tab = open_show(each("Take your time", "Rush hour"))
+  input = each(Input.mouse, :finger)
+  for (delay, hold, throws) in [
+    (0ms, 0ms, ""),
+    (100ms, 60ms, ""),
+    (10ms, 480ms, ""),
+    (450ms, 60ms, "1"),
+    (200ms, 1400ms, "4"),
+    (1s, 0ms, "1"),
+  ] {
+    if input == :finger { tab.tap("Your turn") } else { tab.click("Your turn") }
+    wait(delay)
+    begin_hold(tab, input)
+    wait(hold)
+    end_hold(tab, input)
+    expect is_left_with(tab, throws)
+    if throws == "" { expect tab.count(css(".fuse")) == 0 }
+    tab.click("Show me")
+  }
+}
+
+test "keys and switches throw straight after Your turn" {
+  set_time_limit(120s)
+  tab = open_show("Take your time")
+  for input in [Input.space, :enter, :bare_click, :assistive_click] {
+    tab.click("Your turn")
+    begin_hold(tab, input)
+    wait(300ms)
+    end_hold(tab, input)
+    expect is_left_with(tab, "1")
+    tab.click("Show me")
+  }
+}
+
+test "a tap that can't be part of a double click throws straight after a round starts" {
+  tab = open_show("Take your time")
+  tab.press_in("Your turn", "enter")
+  tab.click(throw_button)
+  expect is_left_with(tab, "1")
+
+  // This card is at the far side of the window from the big button.
+  choose_market(tab, "First Light")
+  tab.click(throw_button)
+  expect is_left_with(tab, "1")
 }

@@ -13,6 +13,11 @@ pub fn in_hand(tab: BrowserTab) -> List<Text> { tab.texts(css(".held b")) }
 // The height of each throw so far, as the chart has them.
 pub fn thrown(tab: BrowserTab) -> Text { tab.texts(css("#this-round .ice-row small")).join(" ") }
 
+// Whether just these throws have been made, and no fish is being aimed.
+pub fn is_left_with(tab: BrowserTab, throws: Str) -> Bool {
+  thrown(tab) == throws and tab.count(css(".aimed")) == 0
+}
+
 // The figures over the scene, from left to right.
 pub fn scores(tab: BrowserTab) -> List<Text> { tab.texts(css(".scoreboard dd")) }
 
