@@ -1,7 +1,7 @@
 // Take back and Hint, and the practice that they begin.
 import test_tabs { BrowserTab, becomes_true, css, wait }
 import ./player { aim_and_release, open_page, open_quiet_game, throw_all }
-import ./screen { advice, card_record, in_hand, is_inside, is_practice, scores, thrown, window_box }
+import ./screen { advice, card_record, in_hand, is_practice, scores, thrown }
 
 with test_tabs
 
@@ -284,27 +284,4 @@ test "Go back there also keeps in hand a fish that was let go after the hint" {
   tab.click("Go back there")
   wait(2s)
   expect thrown(tab) == "4 1" and in_hand(tab) == ["Masu"]
-}
-
-test "on a phone, upright or sideways, all four buttons and the whole bubble are on screen" {
-  set_time_limit(120s)
-  tab = open_quiet_game()
-  throw_all(tab, [2, 4])
-  for (width, height) in [(390, 800), (844, 390), (360, 680), (667, 375), (1024, 768)] {
-    tab.resize(width, height)
-    window = window_box(width, height)
-    big_button = tab.bounding_box("Hold to throw")
-    tab.click("Hint")
-    wait(500ms)
-    expect tab.bounding_box("Hold to throw") == big_button and is_inside(big_button, window)
-    for button in ["Take back", "Hint", "Go back there"] {
-      expect is_inside(tab.bounding_box(button), window)
-    }
-
-    expect tab.texts(css(".shout")) == ["Wrong fish!"]
-    expect is_inside(tab.bounding_box(css(".shout")), tab.bounding_box(css(".scene")))
-    expect not tab.overflows_horizontally(css("html, header, .controls button, .talk"))
-    tab.click("Take back")
-    throw_all(tab, [4])
-  }
 }

@@ -1,6 +1,6 @@
 // The button, the keys and the rail.
 import test_tabs { BrowserTab, css, wait }
-import ./player { choose_market, open_game, throw_all, throw_button }
+import ./player { open_game, throw_all, throw_button }
 import ./screen { in_hand }
 
 with test_tabs
@@ -139,20 +139,6 @@ test "the button says that all are thrown, from the last throw until the next ro
   expect tab.is_visible("Sold out!") and button_words(tab) == ["All thrown", "All thrown"]
   tab.click("Play again")
   expect button_words(tab) == ready
-}
-
-test "on any screen, nothing spills out and the scene and the button show together" {
-  set_time_limit(120s)
-  for (width, height) in [(360, 680), (844, 390), (768, 1024), (1024, 768), (1366, 650)] {
-    tab = open_game()
-    tab.resize(width, height)
-    tab.click("Rush hour")
-    choose_market(tab, "The Salmon Run")
-    button = tab.bounding_box(throw_button)
-    expect tab.bounding_box(css(".scene")).y >= 0.0 and button.y + button.height <= F64(height)
-    expect not tab.overflows_horizontally(css("html, header, .ticket .slip, #markets button"))
-    tab.close()
-  }
 }
 
 test "random clicks and keys don't break the page" {

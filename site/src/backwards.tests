@@ -1,11 +1,10 @@
 // Playing a market backwards, on the page.
 import test_tabs { BrowserTab, becomes_true, css, open_tab, role, wait }
-import ./player { aim_and_release, choose_market, open_game, open_quiet_game, throw_all }
-import ./samples { first_light_sold_out, saved_text }
-import ./screen {
-  advice, best_chart, card_record, in_hand, is_inside, is_practice, scores, thrown, title,
-  window_box,
+import ./player {
+  aim_and_release, choose_market, open_game, open_quiet_game, press_refused, throw_all,
 }
+import ./samples { first_light_sold_out, saved_text }
+import ./screen { advice, best_chart, card_record, in_hand, is_practice, scores, thrown, title }
 
 with test_tabs
 
@@ -149,17 +148,9 @@ test "at a market with no answer backwards, the button says so and leaves the ro
   expect thrown(tab) == "4 2"
 }
 
-test "the reason is clear of the controls, and Space still throws once it's dismissed" {
-  tab = open_quiet_game(market: "First Light")
-  tab.hover("Backwards")
-  tab.pointer_down()
-  tab.pointer_up()
-  wait(1s)
-  for (width, height) in [(360, 680), (844, 390)] {
-    tab.resize(width, height)
-    expect not tab.bounding_box(css(".toast")).overlaps(tab.bounding_box(css(".controls")))
-  }
-
+test "Space still throws once the reason is dismissed" {
+  tab = open_quiet_game(size: (844, 390))
+  press_refused(tab, "Backwards")
   tab.click("Dismiss")
   wait(1s)
   tab.press("space")
@@ -203,50 +194,8 @@ test "two tabs that play opposite ways at once keep both records, and an older o
   ])
 }
 
-test "on any screen, Backwards, the big button and the longer name all fit" {
-  set_time_limit(120s)
-  tab = open_backwards("The Salmon Run")
-  tab.click("Rush hour")
-  for (width, height) in [
-    (390, 800), (844, 390), (360, 680), (600, 360), (667, 375), (721, 900), (1001, 768),
-  ] {
-    tab.resize(width, height)
-    window = window_box(width, height)
-    for button in tab.bounding_boxes(css("header button, #throw")) {
-      expect is_inside(button, window)
-    }
-
-    name = tab.bounding_box(css(".scoreboard h2", text: "The Salmon Run, backwards"))
-    expect is_inside(name, tab.bounding_box(css(".stage")))
-    expect not name.overlaps(tab.bounding_box(css(".scoreboard dl")))
-    expect not tab.overflows_horizontally(css("html, header, .segmented, .scoreboard h2"))
-  }
-}
-
-test "How to play explains Backwards, and still fits a small phone" {
+test "How to play explains Backwards" {
   tab = open_game()
-  tab.resize(360, 680)
   tab.click("How to play")
-  wait(1s)
   expect tab.has_text(css(".help"), "Backwards reverses the ice and the tickets")
-  for part in [css("#help-title"), "Got it"] {
-    expect is_inside(tab.bounding_box(part), tab.bounding_box(css(".help")))
-  }
-}
-
-test "a touch screen's larger buttons fit too, and so does the longer name on Your turn" {
-  set_time_limit(120s)
-  tab = open_quiet_game(market: "The Salmon Run", pace: "Rush hour", has_touch_screen: true)
-  tab.tap("Backwards")
-  tab.tap("Show me")
-  for (width, height) in [
-    (390, 800), (844, 390), (320, 640), (360, 680), (600, 375), (721, 900), (1001, 768),
-    (1366, 650),
-  ] {
-    tab.resize(width, height)
-    window = window_box(width, height)
-    expect is_inside(tab.bounding_box("Backwards"), window)
-    expect is_inside(tab.bounding_box(css("#your-turn small")), tab.bounding_box("Your turn"))
-    expect not tab.overflows_horizontally(css("html, header, .segmented"))
-  }
 }

@@ -1,6 +1,9 @@
-// What a round needs is on screen when it starts.
-import test_tabs { BrowserTab, css }
-import ./player { click_and_settle, open_quiet_game }
+// What fits on screen, in windows of many sizes.
+import test_tabs { BrowserTab, css, wait }
+import ./player {
+  choose_market, click_and_settle, open_game, open_quiet_game, press_refused, throw_all,
+  throw_button,
+}
 import ./screen { in_hand, is_inside, window_box }
 
 with test_tabs
@@ -65,4 +68,96 @@ test "that holds in any window that's at least 320 by 568, or at least 667 by 37
   }
 
   expect wrong == []
+}
+
+test "on any screen, nothing spills out and the scene and the button show together" {
+  set_time_limit(120s)
+  for (width, height) in [(360, 680), (844, 390), (768, 1024), (1024, 768), (1366, 650)] {
+    tab = open_game()
+    tab.resize(width, height)
+    tab.click("Rush hour")
+    choose_market(tab, "The Salmon Run")
+    button = tab.bounding_box(throw_button)
+    expect tab.bounding_box(css(".scene")).y >= 0.0 and button.y + button.height <= F64(height)
+    expect not tab.overflows_horizontally(css("html, header, .ticket .slip, #markets button"))
+    tab.close()
+  }
+}
+
+test "on a phone, upright or sideways, all four buttons and the whole bubble are on screen" {
+  set_time_limit(120s)
+  tab = open_quiet_game()
+  throw_all(tab, [2, 4])
+  for (width, height) in [(390, 800), (844, 390), (360, 680), (667, 375), (1024, 768)] {
+    tab.resize(width, height)
+    window = window_box(width, height)
+    big_button = tab.bounding_box("Hold to throw")
+    tab.click("Hint")
+    wait(500ms)
+    expect tab.bounding_box("Hold to throw") == big_button and is_inside(big_button, window)
+    for button in ["Take back", "Hint", "Go back there"] {
+      expect is_inside(tab.bounding_box(button), window)
+    }
+
+    expect tab.texts(css(".shout")) == ["Wrong fish!"]
+    expect is_inside(tab.bounding_box(css(".shout")), tab.bounding_box(css(".scene")))
+    expect not tab.overflows_horizontally(css("html, header, .controls button, .talk"))
+    tab.click("Take back")
+    throw_all(tab, [4])
+  }
+}
+
+test "on any screen, Backwards, the big button and the longer name all fit" {
+  set_time_limit(120s)
+  tab = open_salmon_run_backwards("Rush hour", false)
+  for (width, height) in [
+    (390, 800), (844, 390), (360, 680), (600, 360), (667, 375), (721, 900), (1001, 768),
+  ] {
+    tab.resize(width, height)
+    window = window_box(width, height)
+    for button in tab.bounding_boxes(css("header button, #throw")) {
+      expect is_inside(button, window)
+    }
+
+    name = tab.bounding_box(css(".scoreboard h2", text: "The Salmon Run, backwards"))
+    expect is_inside(name, tab.bounding_box(css(".stage")))
+    expect not name.overlaps(tab.bounding_box(css(".scoreboard dl")))
+    expect not tab.overflows_horizontally(css("html, header, .segmented, .scoreboard h2"))
+  }
+}
+
+test "a touch screen's larger buttons fit too, and so does the longer name on Your turn" {
+  set_time_limit(120s)
+  tab = open_quiet_game(market: "The Salmon Run", pace: "Rush hour", has_touch_screen: true)
+  tab.tap("Backwards")
+  tab.tap("Show me")
+  for (width, height) in [
+    (390, 800), (844, 390), (320, 640), (360, 680), (600, 375), (721, 900), (1001, 768),
+    (1366, 650),
+  ] {
+    tab.resize(width, height)
+    window = window_box(width, height)
+    expect is_inside(tab.bounding_box("Backwards"), window)
+    expect is_inside(tab.bounding_box(css("#your-turn small")), tab.bounding_box("Your turn"))
+    expect not tab.overflows_horizontally(css("html, header, .segmented"))
+  }
+}
+
+test "the reason why Backwards is refused is clear of the controls" {
+  tab = open_quiet_game()
+  press_refused(tab, "Backwards")
+  for (width, height) in [(360, 680), (844, 390)] {
+    tab.resize(width, height)
+    expect not tab.bounding_box(css(".toast")).overlaps(tab.bounding_box(css(".controls")))
+  }
+}
+
+test "all of How to play fits a small phone" {
+  tab = open_game()
+  tab.resize(360, 680)
+  tab.click("How to play")
+  wait(1s)
+  for part in [css("#help-title"), "Got it"] {
+    expect is_inside(tab.bounding_box(part), tab.bounding_box(css(".help")))
+  }
 }

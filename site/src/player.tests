@@ -74,3 +74,11 @@ pub fn throw_all(tab: BrowserTab, heights: [Int]) {
 }
 
 pub fn choose_market(tab: BrowserTab, name: Str) { tab.click(card_of(name)) }
+
+// A test's own click won't press a button that's marked as off, though a player's can.
+pub fn press_refused(tab: BrowserTab, button: Str) {
+  tab.hover(button)
+  tab.pointer_down()
+  tab.pointer_up()
+  wait(1s)
+}
