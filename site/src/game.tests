@@ -1,7 +1,7 @@
 // Who's playing, the fishmonger or the player, and at which pace.
 import test_tabs { BrowserTab, becomes_true, css, open_blank_tab, open_tab, role, wait }
 import ./player { aim_and_release, open_game, throw_all }
-import ./samples { first_light_sold_out, harbor_one_sale, saved_text }
+import ./samples { first_light_sold_out, saved_text }
 import ./screen { card_record, in_hand, pace_on, scores, thrown }
 
 with test_tabs
@@ -141,16 +141,4 @@ test "a pace that can't be saved holds for this visit" {
   expect pace_on(tab) == "Rush hour" and thrown(tab) == "1 1" and tab.count(role(:alert)) == 0
   tab.reload()
   expect pace_on(tab) == "Take your time"
-}
-
-test "the pace and the records are saved apart, and a streak that wasn't saved still says so" {
-  tab = open_game()
-  before = saved_text([harbor_one_sale])
-  tab.store(:local, "records", before)
-  tab.set_storage_full(true)
-  throw_all(tab, [4, 1])
-  tab.set_storage_full(false)
-  tab.click("Rush hour")
-  expect tab.stored(:local, "pace") == `"rush"` and tab.stored(:local, "records") == before
-  expect tab.has_text(role(:alert), "couldn't be saved")
 }

@@ -48,3 +48,7 @@ pub fn saved_text(records: [Str]) -> Text { `{"by_key":{` + records.join(",") + 
 pub const first_light_one_sale = `"first-light/patient":{"throws":[4,1],"beat":2}`
 pub const first_light_sold_out = `"first-light/patient":{"throws":[4,1,1,3,1,2],"beat":7}`
 pub const harbor_one_sale = `"harbor-steps/patient":{"throws":[4,4,1],"beat":3}`
+pub const odd_lots_damaged = `"odd-lots/patient":{"throws":[9],"beat":1}`
+
+// A whole stored text that has lost its end.
+pub const cut_short = `{"by_key":{"harbor-steps/patient":{"throws":[4,4,1],"beat":3},"odd-lo`

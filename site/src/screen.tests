@@ -29,6 +29,13 @@ pub fn advice(tab: BrowserTab) -> Text { tab.texts(css(".commentary span")).join
 // What a screen reader is told of the Best streak panel's chart.
 pub fn best_chart(tab: BrowserTab) -> Text { tab.name_of(css("#best .arcs")) }
 
+// The Best streak panel's summary, if it has one.
+pub fn headline(tab: BrowserTab) -> List<Text> { tab.texts(css("#best strong")) }
+
+pub fn says_unreadable(tab: BrowserTab) -> Bool {
+  tab.has_text(css("#best"), "Your saved streaks couldn't be read, so they start afresh.")
+}
+
 pub fn card_of(market: Str) -> Text { css("#markets button", showing: market) }
 
 // What a market's card says of its record.
