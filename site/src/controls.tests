@@ -1,10 +1,69 @@
-// The ways to hold the button, and how they get along.
-import test_tabs { BrowserTab, wait }
+// The big button: the ways to hold it, how they get along, and what it says.
+import test_tabs { BrowserTab, css, wait }
 import ./inputs { Input, assistive_click, begin_hold, end_hold }
-import ./player { open_game, open_quiet_game, throw_button }
-import ./screen { is_left_with, thrown }
+import ./player { open_game, open_quiet_game, throw_all, throw_button }
+import ./screen { in_hand, is_left_with, rail, thrown }
 
 with test_tabs
+
+test "the pointer holds and throws" {
+  tab = open_game()
+  tab.hover(throw_button)
+  tab.pointer_down()
+  wait(1500ms)
+  tab.pointer_up()
+  expect rail(tab)[2] == "No. 3 Sockeye Coming"
+  wait(2s)
+  expect in_hand(tab) == ["King"] and tab.count(css(".aimed")) == 0
+}
+
+test "Enter holds and throws on the button" {
+  tab = open_game()
+  tab.focus(throw_button)
+  tab.key_down("enter")
+  wait(1500ms)
+  tab.key_up("enter")
+  expect rail(tab)[2] == "No. 3 Sockeye Coming" and tab.count(css(".aimed")) == 0
+}
+
+test "two clicks from a switch start and end a hold" {
+  tab = open_game()
+  tab.fire_event(throw_button, "click")
+  wait(1500ms)
+  tab.fire_event(throw_button, "click")
+  expect rail(tab)[2] == "No. 3 Sockeye Coming"
+}
+
+test "Escape gives up a hold" {
+  tab = open_game()
+  tab.key_down("space")
+  wait(500ms)
+  tab.press("escape")
+  tab.key_repeat("space")
+  tab.key_up("space")
+  expect in_hand(tab) == ["Sockeye"] and tab.count(css(".aimed")) == 0
+}
+
+test "a finger that slides off the button, or is interrupted, throws nothing" {
+  tab = open_game()
+  tab.finger_down(throw_button, 40.0, 40.0)
+  wait(500ms)
+  expect tab.is_visible("2 beats")
+  tab.finger_move(throw_button, -60.0, 40.0)
+  tab.finger_up()
+  tab.finger_down(throw_button, 40.0, 40.0)
+  tab.cancel_touch()
+  expect in_hand(tab) == ["Sockeye"] and tab.count(css(".aimed")) == 0
+
+  tab.tap(throw_button)
+  expect in_hand(tab) == ["King"] and tab.count(css(".aimed")) == 0
+}
+
+test "a right click throws nothing" {
+  tab = open_game()
+  tab.right_click(throw_button)
+  expect in_hand(tab) == ["Sockeye"] and tab.count(css(".aimed")) == 0
+}
 
 test "a switch's first click starts a hold, even after a finger has slid off the button" {
   tab = open_game()
@@ -166,4 +225,30 @@ test "at each edge of the button, a pointer that stays throws, and one that slid
 
     tab.click("Start over")
   }
+}
+
+test "once the ice is empty, the button does nothing" {
+  tab = open_game()
+  throw_all(tab, [4, 1, 1, 3, 1, 2])
+  tab.key_down("space")
+  expect tab.is_visible("The ice is empty") and tab.count(css(".aimed")) == 0
+}
+
+// What the big button shows, and then what a screen reader calls it.
+fn button_words(tab: BrowserTab) -> List<Text> {
+  tab.texts(css("#throw > *")) + [tab.name_of(css("#throw"))]
+}
+
+test "the button says that all are thrown, from the last throw until the next round" {
+  tab = open_game()
+  ready = button_words(tab)
+  expect ready == ["Hold to throw", "Longer is higher", "Space", "Hold to throw"]
+  throw_all(tab, [4, 1, 1, 3, 1])
+  expect button_words(tab) == ready
+  throw_all(tab, [2])
+  expect tab.count(css(".flying")) == 1 and button_words(tab) == ["All thrown", "All thrown"]
+  wait(1s)
+  expect tab.is_visible("Sold out!") and button_words(tab) == ["All thrown", "All thrown"]
+  tab.click("Play again")
+  expect button_words(tab) == ready
 }

@@ -10,6 +10,9 @@ pub fn pace_on(tab: BrowserTab) -> Text {
 
 pub fn in_hand(tab: BrowserTab) -> List<Text> { tab.texts(css(".held b")) }
 
+// The rail's tickets, soonest first, each with its stamp.
+pub fn rail(tab: BrowserTab) -> List<Text> { tab.texts(css(".ticket")) }
+
 // The height of each throw so far, as the chart has them.
 pub fn thrown(tab: BrowserTab) -> Text { tab.texts(css("#this-round .ice-row small")).join(" ") }
 
