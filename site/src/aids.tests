@@ -155,6 +155,14 @@ test "Z works in either case, and the browser keeps its own shortcuts" {
   expect thrown(tab) == ""
 }
 
+test "H works with Shift, but not with Ctrl, Alt or Command" {
+  tab = open_quiet_game()
+  for chord in ["ctrl+h", "alt+h", "meta+h"] { tab.press(chord) }
+  expect advice(tab) == "Hold until Sockeye No. 3 lights up, then let go." and not is_practice(tab)
+  tab.press("shift+h")
+  expect advice(tab) == "Throw this Sockeye to No. 3." and is_practice(tab)
+}
+
 test "Space throws after Take back is pressed with a key, or clicked once too often" {
   tab = open_quiet_game()
   throw_all(tab, [4, 1])

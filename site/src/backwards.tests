@@ -1,10 +1,12 @@
 // Playing a market backwards, on the page.
 import test_tabs { BrowserTab, becomes_true, css, open_tab, role, wait }
 import ./player {
-  aim_and_release, choose_market, open_game, open_quiet_game, press_refused, throw_all,
+  aim_and_release, choose_market, open_game, open_page, open_quiet_game, press_refused, throw_all,
 }
 import ./samples { first_light_sold_out, saved_text }
-import ./screen { advice, best_chart, card_record, in_hand, is_practice, scores, thrown, title }
+import ./screen {
+  advice, best_chart, card_record, headline, in_hand, is_practice, scores, thrown, title,
+}
 
 with test_tabs
 
@@ -176,6 +178,17 @@ test "a reload offers a market forwards, even one that's sold out backwards" {
   expect tab.is_visible("Play Harbor Steps") and tab.is_disabled("Backwards") and not is_on(tab)
   tab.click("Your turn")
   expect title(tab) == "Harbor Steps" and best(tab) == "0" and tab.is_enabled("Backwards")
+}
+
+test "a backwards record is found at the saved pace, and the saved sound setting holds" {
+  record = `"harbor-steps/rush/backwards":{"throws":[5,2,4,1,3],"beat":4}`
+  tab = open_page(is_quiet: true, stored: [("pace", `"rush"`), ("records", saved_text([record]))])
+  expect tab.attribute("Sound", "aria-pressed") == "false"
+  choose_market(tab, "Harbor Steps")
+  expect best(tab) == "0"
+  tab.click("Backwards")
+  expect best(tab) == "2" and headline(tab) == ["2 in a row, Nos. 1 to 2"]
+  expect tab.texts(css("#best header p")) == ["Harbor Steps, backwards · Rush hour"]
 }
 
 test "two tabs that play opposite ways at once keep both records, and an older one" {

@@ -2,7 +2,7 @@
 import test_tabs { css, wait }
 import ./player { open_game, open_page, throw_all }
 import ./samples { cut_short, harbor_one_sale, odd_lots_damaged, saved_text }
-import ./screen { best_chart, card_records, headline, says_unreadable }
+import ./screen { best_chart, card_record, card_records, headline, says_unreadable }
 
 with test_tabs
 
@@ -13,6 +13,16 @@ test "there's no chart until there's a sale" {
   throw_all(tab, [1])
   expect headline(tab) == ["1 sale, No. 1"]
   expect best_chart(tab) == "Throws of 4 1, with a streak of 1"
+}
+
+test "a saved record with no sales says so, until a sale replaces it" {
+  tab = open_page(stored: [
+    ("records", saved_text([`"first-light/patient":{"throws":[1],"beat":1}`])),
+  ])
+  expect headline(tab) == ["No sales"] and card_record(tab, "First Light") == "No streak yet"
+  tab.click("Your turn")
+  throw_all(tab, [4, 1])
+  expect headline(tab) == ["1 sale, No. 1"]
 }
 
 test "the panel says that the records couldn't be read, until a new streak is saved" {

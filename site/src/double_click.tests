@@ -182,6 +182,21 @@ test "after a double click on Got it, Space throws in a round that isn't practic
   expect not is_help_open(tab) and thrown(tab) == "1" and not is_practice(tab)
 }
 
+test "a double click on Next market starts it, and Space then makes its only throw" {
+  set_time_limit(120s)
+  gesture = each(Gesture.one_burst, :clicks(0ms), :clicks(100ms))
+  tab = open_quiet_game(size: each((1280, 800), (390, 800)))
+  throw_all(tab, [4, 1, 1, 3, 1, 2])
+
+  // The receipt has to slide into view first.
+  wait(2s)
+  tab.hover("Next market")
+  click_twice(tab, middle_of(tab, "Next market"), gesture)
+  expect title(tab) == "Harbor Steps"
+  aim_and_release(tab, 4)
+  expect thrown(tab) == "4" and not is_practice(tab)
+}
+
 // Everything that scrolls the page, opens or closes something, or gives its place to another.
 type Mover =
   | card(market: Text)

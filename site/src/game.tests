@@ -1,7 +1,9 @@
 // Who's playing, the fishmonger or the player, and at which pace.
+import json
 import test_tabs { BrowserTab, becomes_true, css, open_blank_tab, open_tab, role, wait }
-import ./player { aim_and_release, open_game, throw_all }
-import ./samples { first_light_sold_out, saved_text }
+import ./player { aim_and_release, open_game, open_page, throw_all }
+import ./records { Record }
+import ./samples { first_light_sold_out, played, saved_text, test_day }
 import ./screen { card_record, in_hand, pace_on, scores, thrown }
 
 with test_tabs
@@ -22,6 +24,18 @@ test "the opening holds still for someone who prefers less motion" {
   tab.visit("/")
   wait(3s)
   expect scores(tab) == ["3/20", "3"]
+}
+
+fn sold_out_record(stall: Stall) -> Text {
+  won = played(stall.market, stall.market.solution)
+  `"` + stall.id + `/patient":` + json.encode(Record { throws: won.throws, beat: won.beat })
+}
+
+test "with the fixed markets sold out, the day's is offered, and after that the first again" {
+  (sold_out, offer) = each((7, "Play Catch of the Day"), (8, "Play First Light"))
+  text = saved_text(stalls.all(test_day)[..sold_out].map(stall => sold_out_record(stall)))
+  tab = open_page(stored: [("records", text)])
+  expect tab.count(css("#markets .record", text: "Sold out")) == sold_out and tab.is_visible(offer)
 }
 
 test "the fishmonger shows a solution, and then again, but sets no record" {

@@ -43,7 +43,7 @@ pub fn every_way(market: Market, fish: Int) -> List<List<Height>> {
 }
 
 // The text that's stored as "records", with these members.
-pub fn saved_text(records: [Str]) -> Text { `{"by_key":{` + records.join(",") + "}}" }
+pub fn saved_text(records: [Text]) -> Text { `{"by_key":{` + records.join(",") + "}}" }
 
 pub const first_light_one_sale = `"first-light/patient":{"throws":[4,1],"beat":2}`
 pub const first_light_sold_out = `"first-light/patient":{"throws":[4,1,1,3,1,2],"beat":7}`

@@ -1,11 +1,9 @@
-import test_tabs { BrowserTab, becomes_true, css, wait }
+import test_tabs { becomes_true, css, wait }
 import ./player { aim_and_release, choose_market, open_game, open_quiet_game, throw_all }
 import ./samples { market_named }
-import ./screen { advice, scores, thrown }
+import ./screen { advice, said, scores, thrown }
 
 with test_tabs
-
-fn said(tab: BrowserTab) -> List<Text> { tab.texts(css(".shout, .commentary b")) }
 
 test "a sale is counted when its fish lands, and a miss ends the streak" {
   tab = open_game()

@@ -26,11 +26,17 @@ pub fn scores(tab: BrowserTab) -> List<Text> { tab.texts(css(".scoreboard dd")) 
 
 pub fn is_practice(tab: BrowserTab) -> Bool { tab.has_text(css(".scoreboard"), "Practice") }
 
+// What the wrapper calls out, and then the report of the latest beat.
+pub fn said(tab: BrowserTab) -> List<Text> { tab.texts(css(".shout, .commentary b")) }
+
 // The advice, or the hint that's in its place.
 pub fn advice(tab: BrowserTab) -> Text { tab.texts(css(".commentary span")).join("") }
 
 // What a screen reader is told of the Best streak panel's chart.
 pub fn best_chart(tab: BrowserTab) -> Text { tab.name_of(css("#best .arcs")) }
+
+// The receipt's heading and its figures, if it's showing.
+pub fn receipt(tab: BrowserTab) -> List<Text> { tab.texts(css("#receipt h2, #receipt dl div")) }
 
 // The Best streak panel's summary, if it has one.
 pub fn headline(tab: BrowserTab) -> List<Text> { tab.texts(css("#best strong")) }

@@ -1,7 +1,7 @@
 import test_tabs { BrowserTab, becomes_true, css, role, wait }
 import ./player { aim_and_release, open_game, open_quiet_game, throw_all }
 import ./samples { market_named }
-import ./screen { card_of, in_hand, scores, thrown }
+import ./screen { card_of, in_hand, receipt, scores, thrown }
 
 with test_tabs
 
@@ -85,6 +85,22 @@ test "Pause stops a rush on the next beat, and Space goes on with it" {
   aim_and_release(tab, 2)
   wait(2s)
   expect thrown(tab) == "4 2 1" and not tab.has_text(css(".commentary"), "The beat waits")
+}
+
+test "Pause is on from a rush's first throw to its last, and Escape then stops nothing" {
+  tab = open_quiet_game()
+  expect not tab.is_visible("Pause")
+  tab.click("Rush hour")
+  expect tab.is_visible("Pause") and tab.is_disabled("Pause")
+  tab.press("space")
+  expect tab.is_enabled("Pause")
+  expect becomes_true(15s, () => tab.is_visible("All thrown")) and tab.is_disabled("Pause")
+
+  tab.press("escape")
+  expect not tab.has_text(css(".commentary"), "The beat waits")
+  expect becomes_true(5s, () => tab.is_visible("Closing time"))
+  expect receipt(tab)[1..]
+    == ["Customers served 3 of 6", "Longest streak New best 2", "Fish for the cat 3"]
 }
 
 test "Escape pauses a rush, but a fish that was let go still leaves on its beat" {
