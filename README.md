@@ -278,7 +278,8 @@ Chromium themselves, for what a page test can't do.
 | Other plain code | stalls, demo, flight, words |
 | The state and the clock | game |
 | The scene | scene, backdrop, people, floor, fish |
-| The rest of the page | app, toolbar, scoreboard, controls, double_click, aids, rail, receipt, chart, this_round, best, picker, help |
+| Input | keys, hold, double_click |
+| The rest of the page | app, toolbar, scoreboard, controls, aids, rail, receipt, chart, this_round, best, picker, help |
 | Sound | sound, speaker |
 
 Jugglers know these patterns as siteswaps. A market starts with its ice in order, and is shuffled only

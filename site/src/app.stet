@@ -1,6 +1,7 @@
 import ./best { BestStreak }
 import ./controls { Controls }
 import ./game
+import ./keys
 import ./picker { Picker }
 import ./receipt { Receipt }
 import ./scene { Scene }
@@ -16,7 +17,7 @@ with Speaker = WebSpeaker {}
 claim never uses Storage.set except [game.keep_record, game.remember_pace, sound.toggle]
 
 view Page() {
-  <main class="dark" on.keydown={controls.key_down(event)} on.keyup={controls.key_up(event)}>
+  <main class="dark" on.keydown={keys.key_down(event)} on.keyup={keys.key_up(event)}>
     <div class="first-screen">
       <Toolbar/>
       <div class="stall">
