@@ -278,7 +278,7 @@ Chromium themselves, for what a page test can't do.
 | Other plain code | stalls, demo, flight, words |
 | The state and the clock | game |
 | The scene | scene, backdrop, people, floor, fish |
-| Input | keys, hold, double_click |
+| Input | keys, hold, pointer, double_click |
 | The rest of the page | app, toolbar, scoreboard, controls, aids, rail, receipt, chart, this_round, best, picker, help |
 | Sound | sound, speaker |
 

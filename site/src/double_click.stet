@@ -2,37 +2,28 @@
 // second does nothing. This hears each press before the page does, so it covers every button, and
 // the help's backdrop and the notices too.
 import browser
+import ./game
+import ./pointer { Press, spot_of }
+
+// A press can be the second of a double click for this long after the first click.
+const double_click_time = 500ms
 
 // The two taps of a double tap may be this many pixels apart.
 const fingertip = 48.0
 
-// A place in the window, in pixels.
-pub data Spot { x: F64, y: F64 }
-
-pub fn Spot.distance_to(self, other: Spot) -> F64 {
-  max((other.x - @x).abs(), (other.y - @y).abs())
-}
-
-fn spot_of(event: MouseEvent) -> Spot { Spot { x: event.client_x, y: event.client_y } }
-
 type FirstClick { control: Element, event: MouseEvent, scroll_y: F64 }
-type SecondPress { began: MonotonicTime, is_weightless: Bool }
 
-// The latest click on a control, for half a second.
+// The latest click on a control, until `double_click_time` is up.
 var first_click: FirstClick? = none
 
 // The latest press, if it's the second of a double click.
-var second_press: SecondPress? = none
-
-// The big button acts before there's a click, so it has to ask.
-pub live is_second_press = @second_press is not none
-pub live is_within_half_second = @first_click is not none
+var second_press: Press? = none
 
 action remember(click: FirstClick) {
   restart if running
 
   @first_click = click
-  await sleep(500ms)
+  await sleep(double_click_time)
   @first_click = none
 }
 
@@ -41,30 +32,30 @@ task listen {
 
   // A tap's mousedown comes just before its click. On a busy page, its pointerdown may have come
   // too soon to tell, before the first tap's click.
-  window.on_mousedown(down => hear_press(down, is_weightless: false), capture: true)
+  window.on_mousedown(down => hear_press(down), capture: true)
   window.on_click(click => hear_click(click), capture: true)
   await sleep(forever)
 }
 
 fn hear_pointer(down: browser.PointerEvent) {
   @second_press = none
-  hear_press(down, is_weightless: down.pressure == 0.0 and down.pointer_type != "touch")
+  hear_press(down)
 }
 
-fn hear_press(down: MouseEvent, is_weightless: Bool) {
-  if not @is_second_press and @first_click is some(first) and first.has_put_something_under(down) {
-    @second_press = SecondPress { began: Clock.monotonic(), is_weightless }
+fn hear_press(down: MouseEvent) {
+  if @second_press is none and @first_click is some(first) and first.has_put_something_under(down) {
+    @second_press = Press(down, is_second: true)
   }
 
   // This keeps the focus where the first click left it.
-  if @is_second_press { down.prevent_default() }
+  if @second_press is not none { down.prevent_default() }
 }
 
 fn hear_click(click: browser.PointerEvent) {
   // A key that presses a button sends a click too, with a count of 0.
   if click.detail == 0 { return }
 
-  if @second_press.take() is some(press) and not press.is_from_a_switch(click) {
+  if @second_press.take() is some(press) and not press.is_switch_at_click(click) {
     click.prevent_default()
     click.stop_propagation()
   } else if control_around(click.target_element) is some(control) {
@@ -87,10 +78,20 @@ fn FirstClick.has_put_something_under(self, down: MouseEvent) -> Bool {
   not has_stayed_put and spot.distance_to(spot_of(down)) <= fingertip
 }
 
-// No hand is as quick as this.
-const instant = 20ms
+// The big button acts as it goes down and as it's let go, before there's a click to stop. So it
+// gets its presses from here, and asks about each at those two moments.
+pub fn press_from(down: MouseEvent) -> Press { Press(down, is_second: @second_press is not none) }
 
-// Chromium passes on a switch's click as a single one that has no pressure and takes no time.
-fn SecondPress.is_from_a_switch(self, click: MouseEvent) -> Bool {
-  @is_weightless and click.detail == 1 and Clock.monotonic() - @began < instant
+// A second press starts a hold, in case it's meant. But giving that up can't bring back an aim that
+// it replaced, or a fish that a rush took from it, so if either could happen, the hold has to wait.
+pub fn must_wait(press: Press) -> Bool {
+  could_do_harm = game.play.grip != :idle or game.play.is_rolling
+  press.is_second and could_do_harm and not press.is_weightless
+}
+
+pub fn wait_until_time_is_up() { await until @first_click is none }
+
+// A second press counts only if it's still held when `double_click_time` is up.
+pub fn is_let_go_too_soon(press: Press) -> Bool {
+  press.is_second and @first_click is not none and not press.is_switch_at_release()
 }

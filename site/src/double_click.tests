@@ -5,6 +5,7 @@ import ./player {
   aim_and_release, choose_market, click_and_settle, let_click_settle, open_quiet_game, throw_all,
   throw_button,
 }
+import ./pointer { Spot }
 import ./screen { card_of, is_left_with, is_practice, pace_on, thrown, title }
 
 with test_tabs

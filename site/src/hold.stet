@@ -1,66 +1,49 @@
 // Who's holding the big button: a key, a pointer, or a click that can't hold anything.
-import ./double_click { Spot }
+import ./double_click
 import ./game
+import ./pointer { Press, browser_event, spot_of }
 
 // What's keeping the button down. Letting go of any other key or pointer does nothing.
 type Holder =
   | key(Text)
-  | pointer(Contact)
+  | pointer(id: Int, press: Press)
   | nobody  // A click started the hold, so whatever is pressed next takes it over.
 
 var holder = Holder.nobody
 
-fn press(by: Holder) {
+fn begin(by: Holder) {
   if not game.play.is_holding() or @holder == :nobody { @holder = by }
   game.press()
 }
 
-fn spot_of(event: PointerEvent) -> Spot { Spot { x: event.client_x, y: event.client_y } }
-
-// How a pointer went down on the button, and how long that had been held by then.
-type Contact { id: Int, spot: Spot, is_weightless: Bool, held_ms: Int, is_second: Bool }
-
-fn Contact.new(down: PointerEvent) -> Contact {
-  is_weightless = down.pressure == 0.0 and not down.touch
-  held_ms = if game.play.grip is :holding(so_far) { so_far } else { 0 }
-  is_second = double_click.is_second_press
-  Contact { id: down.id, spot: spot_of(down), is_weightless, held_ms, is_second }
+pub fn press_pointer(down: PointerEvent) {
+  press_when_allowed(down.id, double_click.press_from(browser_event(down)))
 }
 
-pub action press_pointer(down: PointerEvent) {
+action press_when_allowed(id: Int, press: Press) {
   restart if running
 
-  // Giving up a hold can't bring back the aim that it replaced, or a fish that a rush took from it.
-  // So if either could happen, a double click's second press waits to see whether it's held.
-  contact = Contact(down)
-  could_do_harm = game.play.grip != :idle or game.play.is_rolling
-  if contact.is_second and could_do_harm and not contact.is_weightless {
-    await until not double_click.is_within_half_second
-  }
-
-  press(:pointer(contact))
+  if double_click.must_wait(press) { await double_click.wait_until_time_is_up() }
+  begin(:pointer(id, press))
 }
 
 // It's none unless this event's pointer is the holder.
-fn holding_contact(event: PointerEvent) -> Contact? {
-  if @holder is :pointer(contact) and contact.id == event.id { contact } else { none }
+fn holding_press(event: PointerEvent) -> Press? {
+  if @holder is :pointer(id, press) and id == event.id { press } else { none }
 }
 
 pub fn cancel_pointer(event: PointerEvent) {
-  press_pointer.stop()
-  if holding_contact(event) is not none { game.cancel() }
+  press_when_allowed.stop()
+  if holding_press(event) is not none { game.cancel() }
 }
 
-pub fn lift_pointer(event: PointerEvent) {
-  press_pointer.stop()
-  contact = holding_contact(event) else return
-  ends_double_click = contact.is_second and double_click.is_within_half_second
-
-  // Chromium passes on a switch's click as a press that has no pressure and takes no time.
-  is_switch = contact.is_weightless and game.play.grip == :holding(contact.held_ms)
-  if is_switch and contact.held_ms == 0 {
+pub fn lift_pointer(up: PointerEvent) {
+  press_when_allowed.stop()
+  press = holding_press(up) else return
+  if press.is_switch_at_release() and press.held_ms == 0 {
+    // A switch's first click leaves the hold going, and its second throws.
     @holder = :nobody
-  } else if has_slid_off(contact, event) or (ends_double_click and not is_switch) {
+  } else if has_slid_off(press, up) or double_click.is_let_go_too_soon(press) {
     game.cancel()
   } else {
     game.release()
@@ -71,9 +54,9 @@ pub fn lift_pointer(event: PointerEvent) {
 const wobble = 6.0
 
 // The button sinks when it's held, so being outside it doesn't show that the pointer has moved.
-fn has_slid_off(contact: Contact, up: PointerEvent) -> Bool {
+fn has_slid_off(press: Press, up: PointerEvent) -> Bool {
   is_inside = 0.0 <= up.x <= up.width and 0.0 <= up.y <= up.height
-  contact.spot.distance_to(spot_of(up)) > wobble and not is_inside
+  press.spot.distance_to(spot_of(browser_event(up))) > wobble and not is_inside
 }
 
 // A pointer that lets go may or may not send a click of its own, which comes within this time.
@@ -84,7 +67,7 @@ const trailing_click_ms = 500.0
 pub fn click(event: PointerEvent, lifted_at: F64?) {
   is_trailing = lifted_at is some(lifted) and event.time_stamp < lifted + trailing_click_ms
   if is_trailing { return }
-  if game.play.is_holding() { game.release() } else { press(:nobody) }
+  if game.play.is_holding() { game.release() } else { begin(:nobody) }
 }
 
 pub fn can_hold(key: Str) -> Bool { key == " " or key == "Enter" }
@@ -93,7 +76,7 @@ pub fn can_hold(key: Str) -> Bool { key == " " or key == "Enter" }
 pub fn press_key(event: KeyEvent) {
   event.prevent_default()
   if event.repeat { return }
-  if game.is_playing { press(:key(event.key)) } else { game.start(game.stall) }
+  if game.is_playing { begin(:key(event.key)) } else { game.start(game.stall) }
 }
 
 pub fn lift_key(event: KeyEvent) {
