@@ -277,6 +277,7 @@ Chromium themselves, for what a page test can't do.
 | Lemmas about counting and the hint's search | proofs/round, proofs/puzzle, proofs/hint |
 | Other plain code | stalls, demo, flight, words |
 | The state and the clock | game |
+| The saved records | record_book |
 | The scene | scene, backdrop, people, floor, fish |
 | Input | keys, hold, pointer, double_click |
 | The rest of the page | app, toolbar, scoreboard, controls, aids, rail, receipt, chart, this_round, best, picker, help |

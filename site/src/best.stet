@@ -1,5 +1,6 @@
 import ./chart { Chart }
 import ./game
+import ./record_book
 import ./round { Round }
 
 pub view BestStreak() {
@@ -9,7 +10,7 @@ pub view BestStreak() {
       <p>"{game.stall.name} · {game.pace.label}"</p>
       if game.best is some(best) { <strong>{summary(best)}</strong> }
     </header>
-    if game.are_records_unreadable {
+    if record_book.is_unreadable {
       <p class="unreadable">"Your saved streaks couldn't be read, so they start afresh."</p>
     }
     if game.best is some(best) {

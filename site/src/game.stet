@@ -1,11 +1,11 @@
-// The page's state, and the clock that drives it.
+// Who's playing what, the commands that change it, and the clock that drives it.
 import storage
 import time { Date }
 import ./demo
 import ./hint as hints
 import ./pace { Pace }
 import ./play { Aid, Play }
-import ./records { Records }
+import ./record_book
 import ./round { Round }
 import ./stalls { Stall }
 
@@ -21,9 +21,6 @@ pub var all_stalls = stalls.all(today())
 pub var stall = stalls.first_light
 pub var pace = @last_chosen_pace.value
 pub var play = demo.opening()
-
-// This round as it stood when it last beat the record.
-var offered: Round? = none
 
 // Counts new rounds and aids, so that one is announced even if it says the same as the last.
 pub var requests = 0
@@ -48,27 +45,22 @@ pub live losing_throw = if @has_receipt or @hint is some(:lost_by(_)) {
 // A record is filed under the stall and the pace, so those have to be what's being played.
 tested claim if @is_playing { @round.market == @stall.market and @play.pace == @pace }
 
+// This round as it stood when it last beat the record.
+var record_breaker: Round? = none
+
+pub live best = record_book.best(@stall, @pace)
+pub live best_streak = @best?.best_streak().length else 0
+
+pub live has_set_record =
+  not @is_practice and @record_breaker is not none and @best == @record_breaker
+
 // A round is only called a new best while nothing longer is on record.
 tested claim if @is_playing and @has_set_record { @round.best_streak().length == @best_streak }
 
-const records_key = "records"
-
-live saved = storage.slot(records_key, Records {}, from_text: records.from_text)
-pub live are_records_unreadable = @saved.is_unreadable
-
-// The rounds that set a record in this tab and aren't in storage yet, by their records' keys.
-var unsaved = Map<Text, Round>()
-
-// The round that holds the record for a stall, at the current pace.
-pub fn best_at(place: Stall) -> Round? {
-  @saved.value.best(records.key(place, @pace), place.market)
+// app.stet claims that records are saved only through this.
+fn keep_record() {
+  if record_book.offer(@stall, @play) is some(breaker) { @record_breaker = breaker }
 }
-
-pub fn is_sold_out(place: Stall) -> Bool { best_at(place)?.is_sold_out() else false }
-
-pub live best = best_at(@stall)
-pub live best_streak = @best?.best_streak().length else 0
-pub live has_set_record = not @is_practice and @offered is not none and @best == @offered
 
 // The list has only the forward stalls.
 live stall_number =
@@ -85,7 +77,8 @@ pub live turned_stall: Stall? = match @stall.direction {
 
 // Someone who comes back is offered the first market that they haven't sold out.
 task pick_up_where_left_off {
-  unfinished = @all_stalls.find_where(place => not is_sold_out(place)) else return
+  unfinished =
+    @all_stalls.find_where(place => not record_book.is_sold_out(place, @pace)) else return
   @stall = @all_stalls[unfinished]
 }
 
@@ -95,7 +88,7 @@ pub fn start(place: Stall) {
   @mode = :playing
   @stall = place
   @play = Play(place.market, @pace)
-  @offered = none
+  @record_breaker = none
   @requests += 1
   focus_big_button()
   Window.scroll("html", 0, 0)
@@ -194,32 +187,6 @@ fn advance_round(elapsed_ms: Int) {
   beat = @round.beat
   @play.advance(elapsed_ms)
   if @round.beat > beat { keep_record() }
-}
-
-// A record is saved as soon as it's set, so it counts even if the round is never finished. If a
-// save has failed, it's tried again at the end of each round, even one that's practice.
-fn keep_record() {
-  // This comes first, since it brings up to date the record that the round has to beat.
-  if @round.is_over() and not @unsaved.is_empty() { save_records() }
-
-  latest = @play.for_the_record()
-  if latest.best_streak().length > @best_streak {
-    @unsaved[records.key(@stall, @pace)] = latest
-    @offered = latest
-    save_records()
-  }
-}
-
-// After a failed save, the slot stops following storage, and its `change` refuses to write over
-// what it hasn't seen. So this starts from what's really there.
-fn save_records() {
-  @saved.set(records.merged(stored_records(), @unsaved))
-  if not @saved.has_failed { @unsaved.clear() }
-}
-
-fn stored_records() -> Records {
-  text = Storage.get(:local, records_key) else return Records {}
-  records.from_text(text) else Records {}
 }
 
 // A button that's let go in another window is never reported.

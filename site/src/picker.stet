@@ -2,6 +2,7 @@
 import icons { Icon }
 import ./chart { Arcs }
 import ./game
+import ./record_book
 import ./stalls { Stall }
 
 pub view Picker() {
@@ -14,10 +15,10 @@ pub view Picker() {
 }
 
 view Card(stall: Stall) {
-  live best = game.best_at(stall)
+  live best = record_book.best(stall, game.pace)
   live orders = stall.market.tickets.size
   live length = @best?.best_streak().length else 0
-  live is_sold_out = game.is_sold_out(stall)
+  live is_sold_out = record_book.is_sold_out(stall, game.pace)
   live heights = stall.market.heights.map(height => "{height}").join(" ")
 
   <button class="plain" aria-current={stall.id == game.stall.id} on.click={game.start(stall)}>
