@@ -27,7 +27,7 @@ view AidButton(aid: Aid, label: Str, shortcut: Str, children: view()) {
 view TakeBackNews() {
   <p id="taken-back" class="sr-only" role="status">
     if game.aid == :take_back and game.round.in_hand() is some(kind) {
-      <span key={game.requests}>
+      <span key={game.request_count}>
         "Taken back to before throw {game.round.throws.size + 1}, with the {kind.label} in hand."
       </span>
     }

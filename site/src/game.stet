@@ -22,8 +22,9 @@ pub var stall = stalls.first_light
 pub var pace = @last_chosen_pace.value
 pub var play = demo.opening()
 
-// Counts new rounds and aids, so that one is announced even if it says the same as the last.
-pub var requests = 0
+// Counts the player's requests for a new round, a hint or a take back. Each is announced even if it
+// says the same as the last, and scrolls this round's chart back to the fish in hand.
+pub var request_count = 0
 
 // Most views read these and not `play`, so that they aren't drawn again on every frame.
 pub live round = @play.round
@@ -89,8 +90,7 @@ pub fn start(place: Stall) {
   @stall = place
   @play = Play(place.market, @pace)
   @record_breaker = none
-  @requests += 1
-  focus_big_button()
+  finish_request()
   Window.scroll("html", 0, 0)
 }
 
@@ -111,6 +111,11 @@ fn remember_pace(chosen: Pace) { @last_chosen_pace.set(chosen) }
 pub fn watch_solution() {
   @mode = :watching
   @play = Play(@stall.market, :patient)
+  focus_big_button()
+}
+
+fn finish_request() {
+  @request_count += 1
   focus_big_button()
 }
 
@@ -140,15 +145,13 @@ pub fn can_ask_for(wanted: Aid) -> Bool { @is_playing and @play.can_ask_for(want
 pub fn ask_for(wanted: Aid) {
   if not can_ask_for(wanted) { return }
   @play.ask_for(wanted)
-  @requests += 1
-  focus_big_button()
+  finish_request()
 }
 
 pub fn go_back_to_losing_throw() {
   fish = @losing_throw else return
   @play.go_back_to(fish)
-  @requests += 1
-  focus_big_button()
+  finish_request()
 }
 
 var prefers_stillness = Window.matches_media("(prefers-reduced-motion: reduce)")

@@ -48,7 +48,7 @@ view Remarks() {
       :playing => {
         <b>"{words.report(game.round)} "</b>
         if game.hint is some(hint) {
-          <span class="hint" key={game.requests}>{words.hint(game.round, hint)}</span>
+          <span class="hint" key={game.request_count}>{words.hint(game.round, hint)}</span>
         } else {
           <span>{next_step()}</span>
         }

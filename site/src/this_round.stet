@@ -38,7 +38,7 @@ live first_column = match game.losing_throw {
 
 // In between these, the player is free to scroll ahead.
 task follow_the_fish {
-  restart on @first_column, @next_fish, @window_width, game.requests
+  restart on @first_column, @next_fish, @window_width, game.request_count
 
   Window.scroll("chart-window", max(@first_column, 0) * roomy_column_px, 0)
 }
