@@ -53,30 +53,6 @@ pub proof fn each_stall_and_pace_has_its_own_key(a: Stall, a_pace: Pace, b: Stal
     == (a.id == b.id and a.direction == b.direction and a_pace == b_pace)
 }
 
-// A backwards round never changes a forward record, nor the other way round.
-pub proof fn the_other_direction_keeps_its_records(
-  records: Records,
-  played: (Stall, Pace),
-  round: Round,
-  other: (Stall, Pace),
-) {
-  require played.0.direction != other.0.direction
-
-  spec kept = key(other.0, other.1)
-  claim after_offer(records, key(played.0, played.1), round).by_key.get(kept)
-    == records.by_key.get(kept)
-
-  // An offer touches only its own key, and these two differ.
-  each_stall_and_pace_has_its_own_key(played.0, played.1, other.0, other.1)
-}
-
-// The page doesn't call this, which is here for that claim.
-fn after_offer(records: Records, key: Str, round: Round) -> Records {
-  var after = records
-  after.offer(key, round)
-  after
-}
-
 // A record that doesn't fit the market is ignored.
 pub fn Records.best(self, key: Str, market: Market) -> Round? {
   claim match @by_key.get(key) {
@@ -95,7 +71,7 @@ pub fn Records.length(self, key: Str, market: Market) -> Int {
 }
 
 // Keeps the round if its streak beats the record.
-pub fn Records.offer(edit self, key: Str, round: Round) {
+fn Records.offer(edit self, key: Str, round: Round) {
   claim @length(key, round.market)
     == max(old @length(key, round.market), round.best_streak().length)
   claim every other: Text {
@@ -137,4 +113,27 @@ pub fn merged(stored: Records, unsaved: Map<Text, Round>) -> Records {
   var records = stored
   for key, round in unsaved { records.offer(key, round) }
   records
+}
+
+// Saving backwards rounds never changes a forward record, nor the other way round.
+pub proof fn the_other_direction_keeps_its_records(
+  stored: Records,
+  unsaved: Map<Text, Round>,
+  other: (Stall, Pace),
+) {
+  require every filed_as, _ in unsaved {
+    any played: (Stall, Pace) {
+      filed_as == key(played.0, played.1) and played.0.direction != other.0.direction
+    }
+  }
+
+  spec kept = key(other.0, other.1)
+  claim merged(stored, unsaved).by_key.get(kept) == stored.by_key.get(kept)
+
+  // A merge touches only the unsaved rounds' keys, and this isn't one of them.
+  prove every played: (Stall, Pace) {
+    played.0.direction == other.0.direction or key(played.0, played.1) != kept
+  } by {
+    each_stall_and_pace_has_its_own_key(played.0, played.1, other.0, other.1)
+  }
 }
