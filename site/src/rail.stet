@@ -5,6 +5,7 @@ import ./fish { FishPicture }
 import ./game
 import ./market { top_height }
 import ./round { Outcome }
+import ./words
 
 pub view Rail() {
   // Once the ice is empty there are no more throws, so the beat moves the tickets along.
@@ -38,7 +39,7 @@ view Ticket(beat: Int, height: Int) {
   >
     <div class="slip" class.blank={@kind is none}>
       if @kind is some(kind) {
-        <small>"No. {beat - game.round.market.opening + 1}"</small>
+        <small>{words.ticket_number(game.round.market, beat)}</small>
         <FishPicture kind={kind}/>
         <b>{kind.label}</b>
       } else {

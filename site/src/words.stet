@@ -1,6 +1,15 @@
 // What the page says about a round.
 import ./hint { Hint }
+import ./market { Market }
 import ./round { Round }
+
+// What the ticket that's called on this beat is known by. The first is "No. 1".
+pub fn ticket_number(market: Market, beat: Int) -> Text { "No. {beat - market.opening + 1}" }
+
+// The same of the ticket that the fish in hand would reach from this height.
+fn number_reached(round: Round, height: Int) -> Text {
+  ticket_number(round.market, round.throws.size + height)
+}
 
 // The wrapper's word on the latest beat.
 pub fn shout(round: Round) -> Text? {
@@ -18,7 +27,7 @@ pub fn shout(round: Round) -> Text? {
 // A sentence that explains the latest beat, or nothing if nothing happened on it.
 pub fn report(round: Round) -> Text {
   market = round.market
-  customer = "No. {round.beat - market.opening + 1}"
+  customer = ticket_number(market, round.beat)
   wanted = market.ticket_on(round.beat)?.label else "fish"
   match round.outcome(round.beat) {
     :sale(_) => "Sold a {wanted} to {customer}."
@@ -46,10 +55,7 @@ pub fn advice(round: Round) -> Text {
   match round.fitting_heights() {
     [] => "No free {kind.label} ticket is in reach, so avoid a clash."
     [height] if height == round.market.heights[0] => "A quick tap is enough for this {kind.label}."
-    [height] => {
-      number = round.throws.size + height - round.market.opening + 1
-      "Hold until {kind.label} No. {number} lights up, then let go."
-    }
+    [height] => "Hold until {kind.label} {number_reached(round, height)} lights up, then let go."
     else => "This {kind.label} has a choice of tickets. See what's next."
   }
 }
@@ -58,7 +64,7 @@ pub fn hint(round: Round, answer: Hint) -> Text {
   match answer {
     :throw(height) => {
       kind = round.market.ice[round.throws.size]
-      "Throw this {kind.label} to No. {round.throws.size + height - round.market.opening + 1}."
+      "Throw this {kind.label} to {number_reached(round, height)}."
     }
     :lost_by(fish) => loss(round, fish)
   }
