@@ -47,7 +47,7 @@ view YourTurnButton() {
 
 view ThrowButton() {
   var lifted_at: F64? = none
-  live is_ice_empty = game.round.in_hand() is none
+  live is_ice_empty = game.round.is_ice_empty()
   live label = if @is_ice_empty { "All thrown" } else { "Hold to throw" }
 
   <button
@@ -74,7 +74,7 @@ view ThrowButton() {
       :holding(_) => <b>{flight_time()}</b> <small>{hold_hint()}</small>
       :ready(_) => <b>{flight_time()}</b> <small>"Leaves on the beat"</small>
     }
-    if game.play.is_rolling and not @is_ice_empty { <Fuse/> }
+    if game.rush_state == :rolling { <Fuse/> }
   </button>
 }
 

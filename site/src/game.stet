@@ -29,6 +29,7 @@ pub var request_count = 0
 // Most views read these and not `play`, so that they aren't drawn again on every frame.
 pub live round = @play.round
 pub live aim = @play.aim()
+pub live rush_state = @play.rush_state()
 pub live aid = @play.aid
 pub live is_practice = @play.is_practice()
 pub live is_playing = @mode == :playing

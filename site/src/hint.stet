@@ -29,7 +29,7 @@ pub fn hint_for(round: Round) -> Hint? {
       round.throws.size < round.market.ice.size and losing_throw(round) == fish
   }
 
-  if round.next_fish() is none { return none }
+  if round.is_ice_empty() { return none }
   if losing_throw(round) is some(fish) { return :lost_by(fish) }
   proof winnable_is_solvable(round.market, round.throws)
   prove every height: Height {

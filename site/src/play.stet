@@ -11,6 +11,9 @@ pub type Grip =
   | holding(held_ms: Millis)
   | ready(height: Height)  // The button has been let go, and the fish will leave on the beat.
 
+// A rush waits for its first throw, and for the first after a pause.
+pub type RushState = waiting | rolling
+
 // Asking for either of these makes a round practice.
 pub type Aid = hint | take_back
 
@@ -75,6 +78,12 @@ spec fn Play.height_if_thrown(self, later_ms: Int) -> Int {
 
 pub fn Play.is_holding(self) -> Bool { @grip is :holding(_) }
 
+// It's none at the other pace, and once the ice is empty, since there's then no throw to hurry.
+pub fn Play.rush_state(self) -> RushState? {
+  if @pace != :rush or @round.is_ice_empty() { return none }
+  if @is_rolling { :rolling } else { :waiting }
+}
+
 // How much of its time at the current height a hold has used up, from 0 to 1.
 pub fn Play.aim_progress(self) -> F64 {
   :holding(held_ms) = @grip else return 1.0
@@ -91,7 +100,7 @@ pub fn Play.is_moving(self) -> Bool {
 pub fn Play.time(self) -> F64 { F64(@round.beat) + F64(@since_beat_ms) / F64(@beat_ms()) }
 
 fn Play.beat_ms(self) -> Int {
-  if @round.next_fish() is none { brisk_beat_ms } else { @pace.beat_ms(@round.market.heights) }
+  if @round.is_ice_empty() { brisk_beat_ms } else { @pace.beat_ms(@round.market.heights) }
 }
 
 // Pressing again before a fish has left starts its aim over.
@@ -103,7 +112,7 @@ pub fn Play.press(edit self) {
     @grip == old @grip
   }
 
-  if @round.next_fish() is not none and not @is_holding() { @grip = :holding(0) }
+  if not @round.is_ice_empty() and not @is_holding() { @grip = :holding(0) }
 }
 
 pub fn Play.release(edit self) {
@@ -181,7 +190,7 @@ pub fn Play.for_the_record(self) -> Round {
 
 pub fn Play.can_ask_for(self, aid: Aid) -> Bool {
   match aid {
-    :hint => @round.next_fish() is not none
+    :hint => not @round.is_ice_empty()
     :take_back => not @round.throws.is_empty()
   }
 }
@@ -225,7 +234,7 @@ pub fn Play.go_back_to(edit self, fish: Int) {
 }
 
 fn Play.stop_for(edit self, aid: Aid) {
-  require @round.next_fish() is not none
+  require not @round.is_ice_empty()
 
   @before_practice = @for_the_record()
   @aid = aid

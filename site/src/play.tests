@@ -77,6 +77,24 @@ test "a paused rush stops on the next beat, and goes on with the next throw" {
   expect play.round.throws == [1, 3, 1]
 }
 
+test "only a rush has a state, and only until its ice is empty" {
+  var patient = Play(small_market(), :patient), rush = Play(small_market(), :rush)
+  expect patient.rush_state() is none and rush.rush_state() == :waiting
+  patient.hold(0)
+  rush.hold(0)
+  expect patient.rush_state() is none and rush.rush_state() == :rolling
+  rush.pause()
+  expect rush.rush_state() == :waiting
+  while not rush.round.is_ice_empty() {
+    rush.hold(0)
+    rush.wait(100)
+  }
+
+  expect rush.rush_state() is none
+  rush.pause()
+  expect rush.rush_state() is none
+}
+
 test "a frame that comes very late doesn't skip heights" {
   var play = Play(small_market(), :patient)
   play.press()

@@ -45,20 +45,21 @@ pub fn Round.restore(market: Market, throws: [Height], beat: Int) -> Round? {
   Round { market, throws, beat }
 }
 
-// The number of the fish that will be thrown next, if any are left.
-pub fn Round.next_fish(self) -> Int? {
-  claim if @throws.size == @market.ice.size { result is none } else { result == @throws.size }
+// Whether every fish has been thrown.
+pub fn Round.is_ice_empty(self) -> Bool {
+  claim result == (@throws.size == @market.ice.size)
 
-  if @throws.size < @market.ice.size { @throws.size } else { none }
+  @throws.size >= @market.ice.size
 }
 
+// The kind of the fish that will be thrown next.
 pub fn Round.in_hand(self) -> Salmon? { @market.ice.get(@throws.size) }
 
 // Whether this beat's fish has yet to be thrown.
 pub fn Round.awaits_throw(self) -> Bool {
   claim result == (@beat < @market.ice.size and @throws.size <= @beat)
 
-  @next_fish() == @beat
+  not @is_ice_empty() and @throws.size == @beat
 }
 
 pub fn Round.throw(edit self, height: Height) {
@@ -211,7 +212,7 @@ pub fn Round.is_over(self) -> Bool {
   spec are_all_called = @beat >= @market.opening + @market.tickets.size - 1
   claim result == (@throws.size == @market.ice.size and have_all_landed and are_all_called)
 
-  @next_fish() is none and @beat >= @last_beat()
+  @is_ice_empty() and @beat >= @last_beat()
 }
 
 // The last beat on which anything happens, going by the throws so far.

@@ -58,8 +58,7 @@ view Remarks() {
 }
 
 fn next_step() -> Text {
-  is_paused = game.pace == :rush and not game.play.is_rolling and game.round.in_hand() is not none
-  if is_paused {
+  if game.rush_state == :waiting {
     return "The beat waits until you throw, and then it won't stop."
   }
 

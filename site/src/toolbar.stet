@@ -7,14 +7,12 @@ import ./pace { Pace }
 import ./sound
 
 pub view Toolbar() {
-  live can_pause = game.play.is_rolling and game.round.in_hand() is not none
-
   <header>
     <h1>"Salmon in the Air"</h1>
     <PaceSwitch/>
     <div class="actions">
       if game.pace == :rush {
-        <Tool label="Pause" disabled={not @can_pause} on.click={pause()}>
+        <Tool label="Pause" disabled={game.rush_state != :rolling} on.click={pause()}>
           <Icon name={icons.pause}/>
         </Tool>
       }
