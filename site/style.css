@@ -1,4 +1,5 @@
 @import "stet/look";
+@import "./layouts.css";
 
 @palette { color: #ff8562; gray: cool }
 
@@ -23,6 +24,7 @@
 
 html, body { background: var(--night); }
 
+/* margins_px in this_round.stet follows the side padding of `main` and `.panel`, in each layout. */
 main {
   display: grid;
   grid-template-columns: minmax(0, 1fr);
@@ -48,16 +50,15 @@ h2 { margin: 0; font-size: 1.3rem; font-family: var(--font-heading); }
 /* In its usual corner, a toast would cover the big button. */
 .toasts { --toasts-inset: 6rem auto auto 1rem; }
 
-@media (max-width: 960px) { .stage { aspect-ratio: 2.2 / 1; } }
+@variant medium { .stage { aspect-ratio: 2.2 / 1; } }
 
-@media (max-width: 720px) {
+@variant narrow {
   main { padding-inline: 6px; }
   .stage { aspect-ratio: 3 / 2; }
   .panel { padding-inline: 8px; }
 }
 
-/* In a low window, such as a phone that's on its side, the controls go beside the scene. */
-@media (max-height: 500px) and (orientation: landscape), (max-height: 567px) and (min-width: 667px) {
+@variant side-by-side {
   .stall { display: grid; grid-template-columns: 1fr 1fr; }
   .stage { grid-row: span 2; aspect-ratio: auto; }
 }

@@ -19,4 +19,4 @@ button span { display: flex; justify-content: center; align-items: center; gap: 
 kbd { padding: 0 4px; border: 1px solid; font-size: 0.7rem; line-height: 1.3; color: var(--faint); background: none; }
 
 @media (hover: none) { kbd { display: none; } }
-@media (max-width: 720px), (max-height: 567px) { button { font-size: 0.75rem; } }
+@variant compact { button { font-size: 0.75rem; } }

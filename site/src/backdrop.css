@@ -33,6 +33,6 @@
 
 /* A small screen shows only the middle of the scene, which would cut the sign in two and put the
    lights behind the scores. */
-@media (max-width: 960px), (max-height: 567px) {
+@variant medium-or-low {
   .sign, .sign-text, .wire, .glow, .bulb { display: none; }
 }

@@ -6,7 +6,7 @@ strong { margin-left: auto; font: 700 1.2rem var(--font-heading); color: var(--g
 .unreadable { margin-bottom: 12px; text-align: center; color: var(--gold); }
 .nothing-yet { padding: 20px 0 36px; text-align: center; }
 
-@media (max-width: 720px) {
+@variant narrow {
   section { --arcs-height: 6.5rem; }
   header { display: grid; padding-inline: 6px; }
   strong { margin-left: 0; }

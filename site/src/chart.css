@@ -1,3 +1,4 @@
+/* margins_px in this_round.stet follows the width of the labels' column. */
 .chart {
   --beats: minmax(calc(var(--columns) * var(--least-column)), 1fr);
   display: grid;
@@ -58,7 +59,7 @@ abbr {
 .ice-row abbr { border-radius: 1rem; }
 .thrown abbr { color: var(--skin); background: none; border-color: transparent; }
 
-@media (max-width: 720px) {
+@variant narrow {
   .chart { grid-template-columns: var(--beats); }
   .chart > :first-child { grid-column: 1; }
   .label { display: none; }

@@ -66,28 +66,27 @@
 
 @keyframes slide-in { from { translate: -30% 0; opacity: 0; } }
 
-@media (hover: none), (max-width: 359px) { .throw kbd { display: none; } }
+@variant no-key-label { .throw kbd { display: none; } }
 
-@media (max-width: 960px), (max-height: 567px) {
+@variant medium-or-low {
   .controls { grid-template-columns: 4.3rem 7rem 1fr 9.5rem; gap: 12px 6px; padding: 14px 8px 10px; }
   .held { font-size: 0.8rem; }
   .held :global(svg) { width: 6rem; }
 }
 
-/* The rail gets a row of its own, unless it can do without one and the scene needs the height. */
-@media (max-width: 720px), (max-height: 567px), (max-width: 960px) and (min-height: 741px) {
+@variant rail-above {
   .controls { grid-template-columns: 4.3rem minmax(6.5rem, 2fr) minmax(0, 4fr); }
   .controls > :global(.aids), .hand, .throw { grid-row: 2; }
   .controls > :global(.rail) { grid-column: 1 / -1; }
   .held { min-height: 5.2rem; }
 }
 
-@media (max-width: 720px), (max-height: 567px) {
+@variant compact {
   .throw { padding-inline: 4px; white-space: normal; }
   .throw b { font-size: 1.25rem; }
 }
 
-@media (max-width: 720px) and (max-height: 620px), (max-height: 400px) {
+@variant shallow-controls {
   .controls { row-gap: 8px; padding-block: 12px 6px; }
   .held { min-height: 4.2rem; }
   .held :global(svg) { width: 5rem; }

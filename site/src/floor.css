@@ -3,7 +3,7 @@
 .fur { fill: #14161c; }
 .bib { fill: #f3ecdc; }
 .nose { fill: #fba6cb; }
-.tail, .asleep, .awake { fill: none; stroke-linecap: round; }
+.cat :is(.tail, .asleep, .awake) { fill: none; stroke-linecap: round; }
 .tail { stroke: #14161c; stroke-width: 7; }
 .asleep { stroke: #c9d3d9; stroke-width: 1.5; }
 .awake { stroke: var(--gold); stroke-width: 6; }

@@ -8,4 +8,4 @@ ol { display: grid; gap: 6px; margin: 0; padding-left: 1.3rem; }
 b { color: var(--gold); }
 p { margin: 14px 0; color: var(--faint); }
 
-@media (max-width: 720px) { .help { padding: 14px; font-size: 0.82rem; } }
+@variant narrow { .help { padding: 14px; font-size: 0.82rem; } }

@@ -50,12 +50,14 @@ test "a round starts with the scene, the advice, the tickets and the big button 
   }
 }
 
-// These have the least that's promised, both sides of each change of layout, and sizes in between.
+// These have the least that's promised, both sides of each size in layouts.css, and some in
+// between.
 const widths = [
-  320, 359, 360, 440, 520, 599, 600, 666, 667, 720, 721, 840, 960, 961, 1000, 1001, 1280, 2560,
+  320, 359, 360, 374, 375, 440, 520, 599, 600, 666, 667, 720, 721, 840, 960, 961, 1000, 1001, 1120,
+  1121, 1280, 2560,
 ]
 
-const heights = [375, 430, 500, 501, 567, 568, 620, 680, 740, 741, 820, 1440]
+const heights = [375, 400, 401, 430, 500, 501, 567, 568, 620, 621, 680, 740, 741, 820, 1440]
 
 test "that holds in any window that's at least 320 by 568, or at least 667 by 375" {
   set_time_limit(240s)

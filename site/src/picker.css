@@ -36,7 +36,7 @@ small span { white-space: nowrap; }
 .record { display: flex; align-items: center; gap: 5px; margin-top: 6px; font-size: 0.85rem; color: var(--faint); }
 .record.perfect { font-weight: 700; color: var(--gold); }
 
-@media (max-width: 960px) {
+@variant medium {
   ul { grid-template-columns: repeat(2, minmax(0, 1fr)); gap: 8px; }
   button { padding: 12px; }
   .blurb { font-size: 0.78rem; }

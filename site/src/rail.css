@@ -83,12 +83,11 @@
 .fill { position: absolute; inset: 0 auto 0 0; background: #ffd45c44; }
 .aimed .fill { background: var(--gold); }
 
-/* Stamps on narrow tickets mustn't cover each other. */
-@media (min-width: 961px) and (max-width: 1120px) {
+@variant small-stamps {
   .stamp { gap: 1px; padding: 2px 5px 2px 3px; font-size: 0.65rem; }
 }
 
-@media (max-width: 720px), (max-height: 567px), (max-width: 960px) and (max-height: 740px) {
+@variant small-tickets {
   .tickets { height: 4.7rem; }
   .ticket { padding: 0 1.5px; }
   .notch { margin: 0 1.5px; }

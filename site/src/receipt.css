@@ -26,7 +26,7 @@ button { flex: auto; padding-inline: 6px; }
 
 @keyframes print { from { translate: 0 -100%; } }
 
-@media (max-width: 720px), (max-height: 567px) {
+@variant compact {
   section { left: 0; width: 100%; margin: 0; padding: 10px max(10px, 50% - 10.25rem) 20px; font-size: 0.9rem; }
   h2 { font-size: 1.4rem; }
   dl { gap: 1px; margin: 4px 0 10px; padding: 6px 0; }

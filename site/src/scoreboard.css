@@ -42,7 +42,7 @@ mark {
 .commentary span { color: var(--faint); }
 .commentary .hint { color: var(--gold); }
 
-@media (max-width: 720px), (max-height: 567px) {
+@variant compact {
   .scoreboard { inset: 8px 10px auto; }
   h2 { max-width: 7rem; font-size: 1rem; line-height: 1.15; }
   hgroup p { display: none; }

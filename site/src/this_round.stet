@@ -23,9 +23,23 @@ task follow_the_window {
   }
 }
 
-// No more of the window's width than this goes to margins and the rows' labels.
-live margins_px = if @window_width <= 720 { 28 } else { 132 }
-live columns_shown = (@window_width - @margins_px) / roomy_column_px
+// The `narrow` layout goes up to this width, which is --narrow-width in layouts.css.
+const narrow_width_px = 720
+
+// How much of the window's width doesn't show the chart's columns. This follows the padding of
+// `main` and `.panel` in style.css, and the labels' column in chart.css, with a little to spare. A
+// test measures the page against it.
+fn margins_px(width: Int) -> Int {
+  (page_padding, panel_padding, labels) = if width <= narrow_width_px {
+    (6, 8, 0)
+  } else {
+    (20, 18, 56)
+  }
+
+  2 * page_padding + 2 * panel_padding + labels
+}
+
+live columns_shown = (@window_width - margins_px(@window_width)) / roomy_column_px
 
 live next_fish = game.round.throws.size
 

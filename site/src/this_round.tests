@@ -36,6 +36,17 @@ test "on a phone, the letters have room, and the fish in hand is in view before 
   }
 }
 
+test "margins_px agrees with the styles, on both sides of the narrow layout's width" {
+  tab = open_quiet_game(market: "The Salmon Run")
+  for width in [320, narrow_width_px, narrow_width_px + 1, 1000] {
+    tab.resize(width, 800)
+    visible = tab.bounding_box(css(chart_window))
+    columns_px = visible.x + visible.width - tab.bounding_box(css("#this-round .ice-row")).x
+    spare_px = F64(margins_px(width)) - (F64(width) - columns_px)
+    expect 0.0 <= spare_px < 2.0
+  }
+}
+
 test "the chart can be scrolled ahead, and comes back for a throw, a hint or a new round" {
   tab = open_quiet_game(market: "The Salmon Run", size: phone)
   for (key, fish) in [("space", 1), ("h", 1), ("", 0)] {

@@ -14,27 +14,25 @@ h1 { margin: 0 18px 0 0; font-size: 1.6rem; white-space: nowrap; color: var(--sa
 .ghost:hover { background: var(--panel); }
 .actions [aria-pressed="true"] { color: var(--ink); background: var(--paper); }
 
-@media (max-width: 1000px) {
+@variant icons-only {
   .actions span { position: absolute; width: 1px; overflow: hidden; clip-path: inset(50%); }
 }
 
-@media (max-width: 720px) {
+@variant narrow {
   header { display: grid; grid-template-columns: auto 1fr; justify-items: start; }
   h1 { margin: 0 0 0 4px; font-size: 1.25rem; }
   .extras { grid-area: 1 / 2; margin-left: auto; }
   .segmented button { padding-inline: 8px; font-size: 0.8rem; }
 }
 
-/* These leave room for a scroll bar too. */
-@media (max-width: 374px) { .actions { --tool-padding: 7px; } }
+@variant small-phone { .actions { --tool-padding: 7px; } }
 
-@media (max-width: 359px) {
+@variant tiny-phone {
   .segmented button { padding-inline: 4px; font-size: 0.75rem; }
   .actions { --tool-padding: 5px; }
 }
 
-/* A low window needs the second row's height for the game. */
-@media (min-width: 600px) and (max-width: 720px) and (max-height: 740px) {
+@variant one-row-toolbar {
   header { display: flex; }
   h1 { margin-right: 10px; }
   .extras { margin-left: 0; }
