@@ -133,7 +133,5 @@ pub proof fn the_other_direction_keeps_its_records(
   // A merge touches only the unsaved rounds' keys, and this isn't one of them.
   prove every played: (Stall, Pace) {
     played.0.direction == other.0.direction or key(played.0, played.1) != kept
-  } by {
-    each_stall_and_pace_has_its_own_key(played.0, played.1, other.0, other.1)
   }
 }
